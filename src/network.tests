@@ -1,7 +1,4 @@
-fn network_at(positions: [(grid.Coordinate, grid.Coordinate)]) -> Network {
-  offices = positions.map(((x, y)) => Office { name: "{x},{y}", at: Point { x, y } })
-  Network.of(offices) else panic("a test lists an office")
-}
+import ./fixtures { network_at }
 
 test "nearest is by city blocks, and not as the crow flies" {
   expect network_at([(3, 3), (5, 0)]).nearest(Point { x: 0, y: 0 }) == 1

@@ -1,0 +1,65 @@
+// Who uses which office, and how far they travel.
+import ./grid { Distance, Point, distance }
+import ./network { Network }
+
+// More than live on Earth. The range keeps totals exact.
+pub const max_people = 10_000_000_000
+
+pub type People = Int where 1 <= it <= max_people
+
+// A populated point.
+pub data Place { at: Point, people: People }
+
+// The people of one place, and the office that they use.
+pub data Trip { place: Place, office: Size, length: Distance }
+
+// The distance that all the people of the place travel between them.
+pub fn Trip.travel(self) -> i128 { i128(@place.people) * @length }
+
+// The trip goes to the office that serves its place, and has the right length.
+pub spec fn is_right(trip: Trip, network: Network) -> Bool {
+  network.serves(trip.office, trip.place.at)
+    and trip.length == distance(network.offices[trip.office].at, trip.place.at)
+}
+
+pub type Coverage { pub readonly network: Network, pub readonly trips: List<Trip> }
+  claim every trip in @trips { is_right(trip, @network) }
+
+fn shortest_trip(network: Network, place: Place) -> Trip {
+  claim result.place == place and is_right(result, network)
+
+  office = network.nearest(place.at)
+  Trip { place, office, length: distance(network.offices[office].at, place.at) }
+}
+
+pub fn Coverage.new(network: Network, places: [Place]) -> Coverage {
+  // Each place makes exactly one trip.
+  claim result.network == network and result.trips.size == places.size
+  claim every i in 0..places.size { result.trips[i].place == places[i] }
+
+  Coverage { network, trips: places.map(place => shortest_trip(network, place)) }
+}
+
+// The population of each office's region, in the order of the offices.
+pub fn Coverage.populations(self) -> List<i128> {
+  claim result.size == @network.offices.size
+  claim every office in 0..result.size {
+    result[office] == @trips.sum(trip => if trip.office == office { trip.place.people } else { 0 })
+  }
+
+  claim result.sum() == @trips.sum(trip => trip.place.people)
+
+  var populations = List.filled(@network.offices.size, i128(0))
+  for trip in @trips { populations[trip.office] += trip.place.people }
+  populations
+}
+
+// The longest trip, or the first listed of several. It's none if nobody lives in the area.
+pub fn Coverage.worst_served(self) -> Trip? {
+  claim (result is none) == @trips.is_empty()
+  claim if result is some(worst) {
+    @trips.has(worst) and every trip in @trips { trip.length <= worst.length }
+  }
+
+  @trips.min_by(trip => -trip.length)
+}

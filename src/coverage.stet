@@ -1,6 +1,6 @@
 // Who uses which office, and how far they travel.
 import ./grid { Distance, Point, distance }
-import ./network { Network }
+import ./network { Network, Office }
 
 // More than live on Earth. The range keeps totals exact.
 pub const max_people = 10_000_000_000
@@ -38,6 +38,47 @@ pub fn Coverage.new(network: Network, places: [Place]) -> Coverage {
   claim every i in 0..places.size { result.trips[i].place == places[i] }
 
   Coverage { network, trips: places.map(place => shortest_trip(network, place)) }
+}
+
+pub spec fn have_same_places(a: [Trip], b: [Trip]) -> Bool {
+  a.size == b.size and every i in 0..a.size { a[i].place == b[i].place }
+}
+
+// Only the closed office's people are looked up again. Coverage's claim shows that a fresh start
+// would give everyone else the same office too.
+pub fn Coverage.after_closing(self, office: Size) -> Coverage {
+  require @network.can_close(office)
+  claim result.network == @network.closing(office) and have_same_places(@trips, result.trips)
+
+  // Nobody who used a different office is reassigned, and nobody is sent to the closed one.
+  claim every i, trip in @trips { (result.trips[i] == trip) == (trip.office != office) }
+  claim every trip in result.trips { trip.office != office }
+
+  // A closure never looks like a saving.
+  claim every i, trip in @trips { result.trips[i].length >= trip.length }
+
+  network = @network.closing(office)
+  trips = @trips.map(trip => {
+    if trip.office == office { shortest_trip(network, trip.place) } else { trip }
+  })
+
+  Coverage { network, trips }
+}
+
+pub fn Coverage.after_opening(self, office: Office) -> Coverage {
+  claim result.network == @network.opening(office) and have_same_places(@trips, result.trips)
+
+  // People move only to the new office, and only for a shorter trip.
+  claim every i, trip in result.trips {
+    trip == @trips[i] or (trip.office == @network.offices.size and trip.length < @trips[i].length)
+  }
+
+  trips = @trips.map(trip => {
+    length = distance(office.at, trip.place.at)
+    if length < trip.length { Trip { ..trip, office: @network.offices.size, length } } else { trip }
+  })
+
+  Coverage { network: @network.opening(office), trips }
 }
 
 // The population of each office's region, in the order of the offices.

@@ -8,6 +8,7 @@ pub data Office { name: Text, at: Point }
 pub type Network { pub readonly offices: List<Office>, pub readonly closed: Size? = none }
   // At least one office is open.
   claim @offices.size >= if @closed is none { 1 } else { 2 }
+  claim if @closed is some(office) { office < @offices.size }
 
 // Returns none if there are no offices.
 pub fn Network.of(take offices: List<Office>) -> Network? {
@@ -15,6 +16,25 @@ pub fn Network.of(take offices: List<Office>) -> Network? {
   claim if result is some(network) { network.offices == old offices and network.closed is none }
 
   if offices.is_empty() { none } else { Network { offices } }
+}
+
+// One office can close, as long as another is left.
+pub fn Network.can_close(self, office: Int) -> Bool {
+  @closed is none and @offices.size >= 2 and 0 <= office < @offices.size
+}
+
+pub fn Network.closing(self, office: Size) -> Network {
+  require @can_close(office)
+  claim result.offices == @offices and result.closed == office
+
+  Network { offices: @offices, closed: office }
+}
+
+// The new office is listed last, so it wins no ties.
+pub fn Network.opening(self, office: Office) -> Network {
+  claim result.offices == @offices + [office] and result.closed == @closed
+
+  Network { offices: @offices + [office], closed: @closed }
 }
 
 pub fn Network.is_open(self, office: Int) -> Bool {

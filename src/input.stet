@@ -1,0 +1,74 @@
+// Reads the CSV files of offices and of population.
+import csv
+import ./coverage { People, Place, max_people }
+import ./grid { Area, Coordinate, Point }
+import ./network { Network, Office }
+
+pub data BadInput { message: Text }
+
+type Count = Int where 0 <= it <= max_people
+
+data OfficeRow { name: Text, x: Coordinate, y: Coordinate }
+data PopulationRow { x: Coordinate, y: Coordinate, people: Count }
+
+OfficeRow is csv.Csv
+PopulationRow is csv.Csv
+
+// Passes on each row with its line number.
+fn each_row<Row: csv.Csv + Owned>(text: Str, handle: fn(Row, Int) fails BadInput) fails BadInput {
+  {
+    var reader = csv.named_reader(text, ',')
+    reader.rename_columns(name => name.trim().lower_ascii())
+    for column in csv.column_names<Row>() {
+      if not reader.names.has(column) { fail BadInput { message: "there's no column {column}" } }
+    }
+
+    while reader.next() {
+      handle(reader.decode<Row>(csv.RecordOptions { trim_cells: true }), reader.line)
+    }
+  } catch e {
+    match e {
+      csv.ParseError(problem) => fail BadInput { message: "{problem}" }
+      csv.RecordError(problem) => fail BadInput { message: "{problem}" }
+      BadInput(problem) => fail problem
+    }
+  }
+}
+
+fn bad_line(line: Int, problem: Str) -> BadInput {
+  BadInput { message: "{problem}, on line {line}" }
+}
+
+// Names are printed as they are, so one mustn't be able to disturb a terminal or an SVG file.
+pub fn is_name(text: Str) -> Bool {
+  not text.is_blank()
+    and not text.char_list().any(c => c.is_unsafe_to_print() or c is '\u{fffe}' | '\u{ffff}')
+}
+
+pub fn read_offices(text: Str) -> Network {
+  var offices = List<Office>(), names = Set<Text>()
+  each_row<OfficeRow>(text, (row, line) => {
+    if not is_name(row.name) {
+      fail bad_line(line, "the name is blank or has a control character")
+    }
+
+    if not names.add(row.name) { fail bad_line(line, "{row.name} is listed twice") }
+    offices.push(Office { name: row.name, at: Point { x: row.x, y: row.y } })
+  })
+
+  Network.of(offices) else fail BadInput { message: "there are no offices" }
+}
+
+// Returns the populated points, in the order that they first appear. Rows for one point are added.
+pub fn read_population(text: Str, area: Area) -> List<Place> {
+  var counts = Map<Point, People>()
+  each_row<PopulationRow>(text, (row, line) => {
+    at = Point { x: row.x, y: row.y }
+    if not area.has(at) { fail bad_line(line, "{at} is outside the service area") }
+    if row.people == 0 { return }
+    counts[at] = People.of(row.people + (counts.get(at) else 0))
+      else fail bad_line(line, "{at} has more than {max_people.with_commas()} people")
+  })
+
+  counts.map((at, people) => Place { at, people })
+}

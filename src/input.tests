@@ -1,0 +1,59 @@
+import tasks
+import ./fixtures { places_at }
+
+const area = Area { west: -5, south: 0, east: 5, north: 9 }
+
+fn office_problem(text: Str) -> Text {
+  _ = read_offices(text) catch e { return e.message }
+  "none"
+}
+
+fn population_problem(rows: Str) -> Text {
+  _ = read_population("x,y,people\n{rows}", area) catch e { return e.message }
+  "none"
+}
+
+test "offices keep their order, and columns are found by name" {
+  network = read_offices("Y, Name ,x,staff\r\n2,\"Mill, East\", -1,9\r\n0,Élan,7,3\r\n")
+  expect network.offices == [
+    Office { name: "Mill, East", at: Point { x: -1, y: 2 } },
+    Office { name: "Élan", at: Point { x: 7, y: 0 } },
+  ]
+}
+
+test "a bad list of offices is refused" {
+  expect office_problem("") == "there's no column name"
+  expect office_problem("name,x,y\n") == "there are no offices"
+  expect office_problem("name,x,y\nA,0,0\nA ,1,1") == "A is listed twice, on line 3"
+  expect office_problem("name,x,y\n{each(" ", "a\u{1b}b", "\"a\nb\"")},0,0")
+    == "the name is blank or has a control character, on line 2"
+  expect office_problem("name,x,y\nA,1000000001,0")
+    == "x: must be -1000000000 to 1000000000, on line 2"
+}
+
+test "rows for one point are added, empty points are dropped, and the edge is inside" {
+  expect read_population("x,y,people\n5,9,3\n0,0,0\n-5,0,1\n5,9,4\n", area)
+    == places_at([(5, 9, 7), (-5, 0, 1)])
+}
+
+test "a bad population is refused" {
+  expect population_problem("0,0,1\n6,0,1") == "(6, 0) is outside the service area, on line 3"
+  expect population_problem("0,0,10000000000\n0,0,1")
+    == "(0, 0) has more than 10,000,000,000 people, on line 3"
+  expect population_problem("0,0,-1") == "people: must be 0 to 10000000000, on line 2"
+  expect population_problem("0.5,0,1") == "x: must be a whole number, on line 2"
+  expect population_problem("0,0")
+    == "a row has a different number of cells than the header, on line 2"
+}
+
+// Changes one byte of a valid input, or cuts the input there.
+test "damaged input is read or refused, and never hangs or panics" (position: u16, new_byte: u8?) {
+  var input = copy "name,x,y,people\n\"A, a\",-1,2,30\r\nB,0,9,0\n".bytes
+  index = Int(position) % input.size
+  if new_byte is some(byte) { input[index] = byte } else { input.truncate(index) }
+  text = input.utf8_lossy()
+  tasks.isolated(limits: tasks.Limits { cpu: :total(1s), memory: 1 << 28 }, () => {
+    _ = read_offices(text) catch BadInput(_) {}
+    _ = read_population(text, area) catch BadInput(_) {}
+  })
+}

@@ -1,8 +1,15 @@
 // What a proposed closure or opening does to the people in the area.
 import ./coverage { Coverage, Trip, have_same_places }
-import ./network { Office }
+import ./network { Network, Office }
 
 pub type Proposal = close(Size) | open(Office)
+
+pub fn Proposal.title(self, today: Network) -> Text {
+  match self {
+    :close(office) => "Close {today.offices[office].name}"
+    :open(office) => "Open {office.name} at {office.at}"
+  }
+}
 
 // One place's trip today, and its trip to another office under a proposal.
 pub data Move { before: Trip, after: Trip }

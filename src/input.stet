@@ -1,7 +1,8 @@
-// Reads the CSV files of offices and of population.
+// Reads the CSV files of offices and of population, and the proposals.
 import csv
 import ./coverage { People, Place, max_people }
-import ./grid { Area, Coordinate, Point }
+import ./grid { Area, Coordinate, Point, read_coordinate }
+import ./impact { Proposal }
 import ./network { Network, Office }
 
 pub data BadInput { message: Text }
@@ -40,7 +41,7 @@ fn bad_line(line: Int, problem: Str) -> BadInput {
 }
 
 // Names are printed as they are, so one mustn't be able to disturb a terminal or an SVG file.
-pub fn is_name(text: Str) -> Bool {
+fn is_name(text: Str) -> Bool {
   not text.is_blank()
     and not text.char_list().any(c => c.is_unsafe_to_print() or c is '\u{fffe}' | '\u{ffff}')
 }
@@ -71,4 +72,29 @@ pub fn read_population(text: Str, area: Area) -> List<Place> {
   })
 
   counts.map((at, people) => Place { at, people })
+}
+
+pub fn read_closure(name: Str, today: Network) -> Proposal {
+  office = today.offices.find_where(office => office.name == name.trim())
+    else fail BadInput { message: "no office has that name" }
+  if not today.can_close(office) { fail BadInput { message: "it's the only office" } }
+  :close(office)
+}
+
+pub fn read_opening(text: Str, today: Network) -> Proposal {
+  office = read_site(text)
+    else fail BadInput { message: "expected NAME,X,Y, with whole numbers within a billion of 0" }
+  if today.offices.any(other => other.name == office.name) {
+    fail BadInput { message: "an office already has that name" }
+  }
+
+  :open(office)
+}
+
+// Reads NAME,X,Y from the end, since a name may have commas.
+fn read_site(text: Str) -> Office? {
+  (rest, y) = text.cut_last(',')
+  (name, x) = rest.cut_last(',')
+  at = Point { x: try read_coordinate(try x), y: try read_coordinate(try y) }
+  if is_name(name) { Office { name: name.trim(), at } } else { none }
 }

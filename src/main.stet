@@ -1,11 +1,74 @@
+// The command: it reads the arguments and files, and prints. No other module uses a port.
 import cli
+import io
+import system
+import ./coverage { Coverage }
+import ./grid { Area }
+import ./impact { Proposal }
+import ./input { BadInput }
+import ./network { Network }
+import ./report
 
-// Finds each office's region under city-block distance.
-data Options {}
+// Finds each office's region under city-block distance, and who moves if an office closes or opens.
+data Options {
+  area: Area,  // the service area
+  proposals: List<Request>,
+  command: Command,
+}
 
-Options is cli.Cli
+type Request =
+  | close(Text)  // propose closing an office
+  | open(Text)   // propose a new office
+
+type Command =
+  | report(offices: cli.File, population: cli.File)  // sum up today's regions and each proposal
+
+Options is cli.Cli { area as "--area WEST,SOUTH,EAST,NORTH", command as "COMMAND" }
+Request is cli.Cli { close as "--close NAME", open as "--open NAME,X,Y" }
+
+fn read_file<T: Owned>(file: cli.File, parse: fn(Str) -> T fails BadInput) -> T {
+  text = io.read_text(file.path()) catch e { fail BadInput { message: "{e.unquoted()}" } }
+  parse(text) catch e { fail BadInput { message: "{file.text()}: {e.message}" } }
+}
+
+fn read_proposal(request: Request, today: Network) -> Proposal {
+  match request {
+    :close(name) => input.read_closure(name, today) catch e {
+      fail BadInput { message: "--close {name}: {e.message}" }
+    }
+    :open(site) => input.read_opening(site, today) catch e {
+      fail BadInput { message: "--open {site}: {e.message}" }
+    }
+  }
+}
+
+fn read_coverage(offices: cli.File, population: cli.File, area: Area) -> Coverage {
+  network = read_file(offices, input.read_offices)
+  Coverage(network, read_file(population, text => input.read_population(text, area)))
+}
+
+// Every input is checked before anything is printed.
+fn run(options: Options, print: fn([u8]) fails io.Error) {
+  match options.command {
+    :report(offices, population) => {
+      today = read_coverage(offices, population, options.area)
+      proposals = options.proposals.map(request => read_proposal(request, today.network))
+      print(report.describe_today(today))
+      for proposal in proposals {
+        print("\n{report.describe_proposal(today, proposal, impact.assess(today, proposal))}")
+      }
+    }
+  }
+}
 
 fn main() -> u8 {
-  _ = cli.read<Options>("catchments") catch e { return cli.report(e) }
+  options = cli.read<Options>("catchments") catch e { return cli.report(e) }
+  io.with_stdout(print => run(options, print)) catch e {
+    return match e {
+      BadInput(problem) => io.report(2, "catchments: {system.unquoted_line(problem.message)}")
+      io.Error(reason) => io.report(3, "catchments: the output is incomplete: {reason}")
+    }
+  }
+
   0
 }

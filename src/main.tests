@@ -1,0 +1,196 @@
+// These tests run the real main on a simulated machine.
+import server/scenarios { CommandResult, run_command, start_command, write_file }
+import ./fixtures { Small }
+
+const offices = "name,x,y\nWest,0,0\nMid,10,0\nEast,20,0\n"
+const population = "x,y,people\n1,0,10\n5,0,20\n9,0,3000\n14,0,40\n20,7,1\n"
+const inputs = "offices people --area 0,0,20,8"
+
+fn with_tool(scene: fn()) {
+  scenarios.run(
+    main,
+    autostart: false,
+    files: [("offices", offices), ("people", population)],
+    scene,
+  )
+}
+
+fn printed(lines: Str) -> CommandResult { CommandResult { stdout: "{lines}\n" } }
+
+fn refused(message: Str) -> CommandResult {
+  CommandResult { exit_code: 2, stderr: "catchments: {message}\n" }
+}
+
+test "the report has today's regions, and then each proposal by itself" with scenarios {
+  expected = """
+    Today
+    Worst served: 1 person at (20, 7), 7 from East
+
+    Office  Position  People  Average trip
+    West    (0, 0)        30          3.67
+    Mid     (10, 0)    3,040          1.04
+    East    (20, 0)        1          7.00
+    Total              3,071          1.07
+
+    Close Mid
+    Reassigned: 3,040 people
+    Traveling farther: 3,040 people
+    Extra travel: 24,080 in all, 7.92 on average, 2 to 8 each
+    Worst served: 3,000 people at (9, 0), 9 from West
+
+    To    People  Extra travel  Serves today  Would serve
+    West   3,000        24,000            30        3,030
+    East      40            80             1           41
+
+    Open Hill, North at (18, 7)
+    Reassigned: 1 person
+    Traveling farther: nobody
+    Extra travel: -5 in all, -5.00 on average, -5 to -5 each
+    Worst served: 20 people at (5, 0), 5 from West
+
+    From  People  Extra travel  Serves today  Would serve
+    East       1            -5             1            0
+
+    Open Twin at (10, 0)
+    Reassigned: nobody
+    Worst served: 1 person at (20, 7), 7 from East
+    """
+
+  with_tool(() => {
+    expect run_command("report {inputs} --close Mid --open 'Hill, North,18,7' --open Twin,10,0")
+      == printed(expected)
+  })
+}
+
+test "bad input is refused before anything is printed" with scenarios {
+  with_tool(() => {
+    expect run_command("report {inputs} --close Mid --close Nowhere")
+      == refused("--close Nowhere: no office has that name")
+    expect run_command("report {inputs} --open Mid,1,1")
+      == refused("--open Mid,1,1: an office already has that name")
+    for site in ["New,1", ",1,1", "New,1,0.5"] {
+      expect run_command("report {inputs} --open {site}")
+        == refused("--open {site}: expected NAME,X,Y, with whole numbers within a billion of 0")
+    }
+
+    expect run_command("report offices people --area 0,0,20,6")
+      == refused("people: (20, 7) is outside the service area, on line 6")
+    expect run_command("report offices missing --area 0,0,20,8")
+      == refused("missing: no such file or folder")
+    expect run_command("report offices people --area 0,0,20,0").exit_code == 2
+
+    write_file("offices", "name,x,y\nOnly,0,0\n")
+    expect run_command("report {inputs} --close Only")
+      == refused("--close Only: it's the only office")
+  })
+}
+
+test "a reader that goes away ends the tool with 141" with scenarios {
+  with_tool(() => {
+    process = start_command("report {inputs}")
+    process.close_output()
+    expect process.wait_for_exit(1m) == 141
+  })
+}
+
+// A model of the spec, which really removes a closed office and works everything out afresh.
+data Site { name: Text, x: Int, y: Int }
+data Home { x: Int, y: Int, people: Int }
+
+fn blocks(site: Site, home: Home) -> Int { (site.x - home.x).abs() + (site.y - home.y).abs() }
+
+fn chosen(sites: [Site], home: Home) -> Site {
+  sites.first_where(site => sites.all(other => blocks(site, home) <= blocks(other, home)))
+    else panic("some office is nearest")
+}
+
+fn served(sites: [Site], name: Str, homes: [Home]) -> Int {
+  homes.filter(home => chosen(sites, home).name == name).sum(home => home.people)
+}
+
+fn extra(before: [Site], after: [Site], homes: [Home]) -> Int {
+  homes.sum(home => {
+    home.people * (blocks(chosen(after, home), home) - blocks(chosen(before, home), home))
+  })
+}
+
+type Change = close(u8) | open(Small, Small)
+
+// A small world with one proposal: its command-line option, and the offices that it would leave.
+data World { sites: List<Site>, homes: List<Home>, option: Text, after: List<Site> }
+
+fn World.new(positions: [(Small, Small)], counts: [(Small, Small, u8)], change: Change) -> World {
+  sites =
+    List.filled_by(positions.size, i => Site { name: "O{i}", x: positions[i].0, y: positions[i].1 })
+  var people = Map<(Small, Small), Int>()
+  for (x, y, count) in counts {
+    if count > 0 { people.get_or_insert((x, y), 0) += count }
+  }
+
+  homes = people.map((at, count) => Home { x: at.0, y: at.1, people: count })
+  (option, after) = match change {
+    :close(choice) => {
+      name = sites[Int(choice) % sites.size].name
+      ("--close {name}", sites.filter(site => site.name != name))
+    }
+    :open(x, y) => ("--open New,{x},{y}", sites + [Site { name: "New", x, y }])
+  }
+
+  World { sites, homes, option, after }
+}
+
+fn World.run(self, command: Str) -> Text {
+  write_file(
+    "offices",
+    "name,x,y\n" + @sites.map(site => "{site.name},{site.x},{site.y}\n").join(""),
+  )
+  write_file(
+    "people",
+    "x,y,people\n" + @homes.map(home => "{home.x},{home.y},{home.people}\n").join(""),
+  )
+  outcome = run_command("{command} offices people --area -4,-4,4,4 {@option}")
+  expect outcome.exit_code == 0
+  outcome.stdout
+}
+
+type Positions = List<(Small, Small)> where it.size >= 2
+
+test "the report's figures match the model" (
+  positions: Positions,
+  counts: List<(Small, Small, u8)>,
+  change: Change,
+) with scenarios {
+  world = World(positions, counts, change)
+  World { sites, homes, after, .. } = world
+  with_tool(() => {
+    // Drop the padding and the commas.
+    text = world.run("report").replace(",", "")
+    lines = text.lines().map(line => line.words().list().join(" "))
+
+    for site in sites {
+      row = "{site.name} ({site.x} {site.y}) {served(sites, site.name, homes)} "
+      expect lines.any(line => line.starts_with(row))
+    }
+
+    expect lines.any(line => line.starts_with("Total {homes.sum(home => home.people)} "))
+
+    moved = homes.filter(home => chosen(sites, home) != chosen(after, home))
+    if not moved.is_empty() {
+      expect text.contains("Reassigned: {moved.sum(home => home.people)} p")
+      expect text.contains("Extra travel: {extra(sites, after, homes)} in all")
+    }
+
+    for site in sites.filter(site => after.has(site)) {
+      own = moved.filter(home => chosen(sites, home) == site or chosen(after, home) == site)
+      row = "{site.name} {own.sum(home => home.people)} {extra(sites, after, own)} "
+        + "{served(sites, site.name, homes)} {served(after, site.name, homes)}"
+      expect lines.has(row) == not own.is_empty()
+    }
+
+    worst = homes.min_by(home => -blocks(chosen(after, home), home)) else return
+    office = chosen(after, worst)
+    expect (lines.last_where(line => line.starts_with("Worst")) else "").ends_with(
+      " at ({worst.x} {worst.y}) {blocks(office, worst)} from {office.name}"
+    )
+  })
+}

@@ -1,0 +1,22 @@
+// Writes totals, which may be too large for an Int.
+
+pub fn with_commas(number: i128) -> Text {
+  if -1000 < number < 1000 { return "{number}" }
+  "{with_commas(number / 1000)},{Int(number % 1000).abs().zero_pad(3)}"
+}
+
+expect with_commas(0) == "0"
+expect with_commas(-1_002_030) == "-1,002,030"
+expect with_commas(40_000_000_000_000_000_000) == "40,000,000,000,000,000,000"
+
+// Rounds to two places, with a half away from zero. An average of nothing is a dash.
+pub fn average(total: i128, count: i128) -> Text {
+  hundredths = (total.abs() * 100).div_round(count, :half_up) else return "-"
+  sign = if total < 0 { "-" } else { "" }
+  "{sign}{with_commas(hundredths / 100)}.{Int(hundredths % 100).zero_pad(2)}"
+}
+
+expect average(1, 8) == "0.13"
+expect average(-1, 8) == "-0.13"
+expect average(3000, 3) == "1,000.00"
+expect average(0, 0) == "-"

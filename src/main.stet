@@ -8,6 +8,7 @@ import ./impact { Proposal }
 import ./input { BadInput }
 import ./network { Network }
 import ./report
+import ./sheets
 
 // Finds each office's region under city-block distance, and who moves if an office closes or opens.
 data Options {
@@ -22,6 +23,8 @@ type Request =
 
 type Command =
   | report(offices: cli.File, population: cli.File)  // sum up today's regions and each proposal
+  // list the points that each proposal reassigns, as CSV
+  | moves(offices: cli.File, population: cli.File)
 
 Options is cli.Cli { area as "--area WEST,SOUTH,EAST,NORTH", command as "COMMAND" }
 Request is cli.Cli { close as "--close NAME", open as "--open NAME,X,Y" }
@@ -47,17 +50,37 @@ fn read_coverage(offices: cli.File, population: cli.File, area: Area) -> Coverag
   Coverage(network, read_file(population, text => input.read_population(text, area)))
 }
 
-// Every input is checked before anything is printed.
+fn read_proposals(options: Options, today: Network) -> List<Proposal> {
+  options.proposals.map(request => read_proposal(request, today))
+}
+
+fn print_report(today: Coverage, options: Options, print: fn([u8]) fails io.Error) {
+  proposals = read_proposals(options, today.network)
+  print(report.describe_today(today))
+  for proposal in proposals {
+    print("\n{report.describe_proposal(today, proposal, impact.assess(today, proposal))}")
+  }
+}
+
+fn print_moves(today: Coverage, options: Options, print: fn([u8]) fails io.Error) {
+  proposals = read_proposals(options, today.network)
+  if proposals.is_empty() {
+    fail BadInput { message: "moves needs a --close or an --open" }
+  }
+
+  print(sheets.moves_header)
+  for proposal in proposals {
+    print(sheets.move_rows(proposal.title(today.network), impact.assess(today, proposal)))
+  }
+}
+
+// Each command checks all of its input before it prints anything.
 fn run(options: Options, print: fn([u8]) fails io.Error) {
   match options.command {
-    :report(offices, population) => {
-      today = read_coverage(offices, population, options.area)
-      proposals = options.proposals.map(request => read_proposal(request, today.network))
-      print(report.describe_today(today))
-      for proposal in proposals {
-        print("\n{report.describe_proposal(today, proposal, impact.assess(today, proposal))}")
-      }
-    }
+    :report(offices, population) =>
+      print_report(read_coverage(offices, population, options.area), options, print)
+    :moves(offices, population) =>
+      print_moves(read_coverage(offices, population, options.area), options, print)
   }
 }
 

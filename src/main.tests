@@ -1,4 +1,5 @@
 // These tests run the real main on a simulated machine.
+import csv
 import server/scenarios { CommandResult, run_command, start_command, write_file }
 import ./fixtures { Small }
 
@@ -59,6 +60,20 @@ test "the report has today's regions, and then each proposal by itself" with sce
   with_tool(() => {
     expect run_command("report {inputs} --close Mid --open 'Hill, North,18,7' --open Twin,10,0")
       == printed(expected)
+  })
+}
+
+test "moves lists each reassigned point under each proposal" with scenarios {
+  expected = """
+    proposal,x,y,people,from,to,trip_before,trip_after,extra
+    Close West,1,0,10,West,Mid,1,9,8
+    Close West,5,0,20,West,Mid,5,5,0
+    "Open =New at (18, 7)","20","7","1","East","'=New","7","2","-5"
+    """
+
+  with_tool(() => {
+    expect run_command("moves {inputs} --close West --open =New,18,7") == printed(expected)
+    expect run_command("moves {inputs}") == refused("moves needs a --close or an --open")
   })
 }
 
@@ -192,5 +207,27 @@ test "the report's figures match the model" (
     expect (lines.last_where(line => line.starts_with("Worst")) else "").ends_with(
       " at ({worst.x} {worst.y}) {blocks(office, worst)} from {office.name}"
     )
+  })
+}
+
+test "the list of moves matches the model" (
+  positions: Positions,
+  counts: List<(Small, Small, u8)>,
+  change: Change,
+) with scenarios {
+  world = World(positions, counts, change)
+  var expected = List<Text>()
+  for home in world.homes {
+    (from, to) = (chosen(world.sites, home), chosen(world.after, home))
+    (before, after) = (blocks(from, home), blocks(to, home))
+    if from == to { continue }
+    expected.push(
+      "{home.x},{home.y},{home.people},{from.name},{to.name},{before},{after},{after - before}"
+    )
+  }
+
+  with_tool(() => {
+    rows = csv.rows(world.run("moves"), ',')
+    expect rows[1..].map(cells => cells[1..].join(",")) == expected
   })
 }

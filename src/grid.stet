@@ -25,6 +25,10 @@ pub fn Area.has(self, point: Point) -> Bool {
   @west <= point.x <= @east and @south <= point.y <= @north
 }
 
+pub fn Area.closest_point(self, point: Point) -> Point {
+  Point { x: point.x.clamp(@west, @east), y: point.y.clamp(@south, @north) }
+}
+
 pub fn read_coordinate(text: Str) -> Coordinate? { Coordinate.of(try text.trim().to_int()) }
 
 pub Point is Shown {

@@ -1,0 +1,141 @@
+import random
+import ./fixtures { Small, network_at }
+import ./grid { Coordinate, max_coordinate }
+
+const field = Area { west: 0, south: 0, east: 10, north: 10 }
+
+// The corners in whole units.
+fn sketch(polygon: Polygon?) -> Text {
+  corners = polygon?.corners else return "nothing"
+  corners.map(corner => "{F64(corner.x) / 2.0},{F64(corner.y) / 2.0}").join(" ")
+}
+
+fn outlines(positions: [(Coordinate, Coordinate)]) -> List<Text> {
+  regions(network_at(positions), field).map(region => sketch(region.outline))
+}
+
+test "a lone office has the whole area, wherever it stands" {
+  expect outlines([(each(-3, 0, 4, 10), each(0, 7, 12))]) == ["0,0 10,0 10,10 0,10"]
+}
+
+test "a border is straight, then diagonal, then straight" {
+  expect outlines([(2, 3), (7, 5)])
+    == ["0,0 5.5,0 5.5,3 3.5,5 3.5,10 0,10", "5.5,0 10,0 10,10 3.5,10 3.5,5 5.5,3"]
+}
+
+test "the first office on a diagonal takes both areas of ties" {
+  expect outlines([(3, 3), (6, 6)])
+    == ["0,0 10,0 10,3 6,3 3,6 3,10 0,10", "6,3 10,3 10,10 3,10 3,6"]
+}
+
+test "an office that's never the nearest has no outline" {
+  expect outlines([(5, 5), each((5, 5), (5, 30))])[1] == "nothing"
+}
+
+// The model works in eighths of a unit, and measures every distance directly.
+data Probe { x: Int, y: Int }
+
+// Every open office that's nearest to the probe, in order.
+fn nearest_offices(network: Network, probe: Probe) -> List<Size> {
+  var nearest = List<Size>(), shortest = Int.max_value()
+  for i, office in network.offices {
+    blocks = (8 * office.at.x - probe.x).abs() + (8 * office.at.y - probe.y).abs()
+    if network.closed == i or blocks > shortest { continue }
+    if blocks < shortest { nearest.clear() }
+    nearest.push(i)
+    shortest = blocks
+  }
+
+  nearest
+}
+
+// The two diagonals cut each half-unit square into four triangles, and no side of a polygon can
+// cross one. So a probe in each triangle tests every point of the area that isn't on a border.
+fn probes(area: Area) -> List<Probe> {
+  var all = List<Probe>()
+  for x in 8 * area.west..8 * area.east by 4 {
+    for y in 8 * area.south..8 * area.north by 4 {
+      for (dx, dy) in [(1, 2), (3, 2), (2, 1), (2, 3)] { all.push(Probe { x: x + dx, y: y + dy }) }
+    }
+  }
+
+  all
+}
+
+fn sides(polygon: Polygon) -> List<(Probe, Probe)> {
+  corners = polygon.corners.map(corner => Probe { x: 4 * corner.x, y: 4 * corner.y })
+  List.filled_by(corners.size, i => (corners[i], corners[(i + 1) % corners.size]))
+}
+
+// Counts the sides that cross the line going east from the probe.
+fn encloses(sides: [(Probe, Probe)], probe: Probe) -> Bool {
+  crossings = sides.count(((a, b)) => {
+    (a.y > probe.y) != (b.y > probe.y)
+      and a.x + (b.x - a.x).sign() * (probe.y - a.y).abs() > probe.x
+  })
+
+  crossings % 2 == 1
+}
+
+// The polygon is well formed, and holds just the given probes, each of which stands for a sixteenth
+// of a square unit.
+fn expect_shape(polygon: Polygon?, inside: [Probe]) {
+  expect (polygon is none) == inside.is_empty()
+  shape = polygon else return
+  edges = sides(shape)
+  expect edges.all(((a, b)) => a.x == b.x or a.y == b.y or (a.x - b.x).abs() == (a.y - b.y).abs())
+  expect Set.of(shape.corners).size == shape.corners.size
+  expect inside.all(probe => encloses(edges, probe))
+  expect 2 * shape.eighths() == inside.size
+}
+
+fn expect_exact(network: Network, area: Area) {
+  all = regions(network, area)
+  owners = probes(area).group_by(probe => nearest_offices(network, probe)[0])
+  expect all.size == network.offices.size - (if network.closed is none { 0 } else { 1 })
+  for region in all {
+    expect_shape(region.outline, owners.get(region.office) else [])
+  }
+}
+
+test "every layout of three offices in and around a small area is exact" {
+  set_time_limit(120s)
+  area = Area { west: 0, south: 0, east: 3, north: 2 }
+  var sites = List<(Coordinate, Coordinate)>()
+  for x in -1..=3 {
+    for y in -1..=3 { sites.push((x, y)) }
+  }
+
+  for a in sites {
+    for b in sites {
+      for c in sites { expect_exact(network_at([a, b, c]), area) }
+    }
+  }
+}
+
+type Positions = List<(Small, Small)> where it.size >= 1
+
+test "generated layouts are exact, with or without a closure" (positions: Positions, closed: u8?) {
+  var network = network_at(positions.map(((x, y)) => (Coordinate(x), Coordinate(y))))
+  if closed is some(choice) and positions.size > 1 {
+    network = network.closing(Int(choice) % positions.size)
+  }
+
+  expect_exact(network, Area { west: -3, south: -4, east: 5, north: 3 })
+}
+
+test "wider layouts, whose regions have many sides, are exact" (seed: u64) {
+  var rng = random.new(seed)
+  positions = List.filled_by(
+    2 + rng.below(14),
+    _ => (Coordinate(rng.below(24) - 2), Coordinate(rng.below(24) - 2)),
+  )
+  expect_exact(network_at(positions), Area { west: 0, south: 0, east: 20, north: 20 })
+}
+
+test "regions fill the largest area" (first: Point, others: List<Point>) {
+  limit = max_coordinate
+  network = network_at(([first] + others).map(at => (at.x, at.y)))
+  all = regions(network, Area { west: -limit, south: -limit, east: limit, north: limit })
+  expect all.sum(region => region.outline?.eighths() else 0) == 32 * i128(limit) * limit
+}

@@ -28,6 +28,9 @@ pub fn Rival.takes(self, spot: Spot) -> Bool {
   @lead_at(spot) < 0 or (@is_earlier and @lead_at(spot) == 0)
 }
 
+// Our office wins a whole area of ties with this rival: everything from `ahead` outward.
+pub fn Rival.loses_ties(self) -> Bool { not @is_earlier and @lead_at(@ahead) == 0 }
+
 // The u at which the rival's ground begins. Its edge slopes from there to the rival's column.
 fn Rival.slope_start(self) -> Int { @lead - @ahead.v }
 
@@ -64,7 +67,7 @@ pub fn staircase(rivals: [Rival], window: Window) -> List<Spot> {
 }
 
 // `low`, the positions that lie between, and `high`, in order and once each.
-pub fn cuts(positions: [Int], low: Int, high: Int) -> List<Int> {
+fn cuts(positions: [Int], low: Int, high: Int) -> List<Int> {
   var all = positions.filter(position => low < position < high) + [low, high]
   all.sort()
   all.dedup()
@@ -88,4 +91,24 @@ fn ceiling_after(left: Int, rivals: [Rival], far: Spot) -> Ceiling {
   }
 
   ceiling
+}
+
+// A window in which the same rivals tie with our office throughout.
+pub data TiedWindow { window: Window, rivals: List<Size> }
+
+// Cuts the quadrant, as far as `far`, wherever another of these rivals joins a tie.
+pub fn tied_windows(losers: [Rival], far: Spot) -> List<TiedWindow> {
+  columns = cuts(losers.map(rival => rival.ahead.u), 0, far.u)
+  rows = cuts(losers.map(rival => rival.ahead.v), 0, far.v)
+  var windows = List<TiedWindow>()
+  for i in 1..columns.size {
+    for j in 1..rows.size {
+      near = Spot { u: columns[i - 1], v: rows[j - 1] }
+      rivals = losers.filter(rival => rival.lead_at(near) == 0).map(rival => rival.office)
+      window = Window { near, far: Spot { u: columns[i], v: rows[j] } }
+      if not rivals.is_empty() { windows.push(TiedWindow { window, rivals }) }
+    }
+  }
+
+  windows
 }

@@ -4,13 +4,17 @@
 // staircases around the office, or around the nearest point of the area if the office is outside.
 import ./grid { Area, Point, distance }
 import ./network { Network }
-import ./quadrant { Rival, Spot, Window, reach, staircase }
+import ./quadrant { Rival, Spot, Window, reach, staircase, tied_windows }
 import ./shapes { Corner, Polygon }
 
 pub data Region {
   office: Size,
   outline: Polygon?,  // It's none if the office serves no area.
+  ties: List<Tie> = [],
 }
+
+// A part of a region in which exactly these later offices are as near as the region's own.
+pub data Tie { others: List<Size>, outline: Polygon }
 
 // The regions of the open offices, in order.
 pub fn regions(network: Network, area: Area) -> List<Region> {
@@ -66,9 +70,13 @@ fn Frame.rival(self, network: Network, office: Size, other: Size) -> Rival {
   Rival { office: other, is_earlier: other < office, lead, ahead: @ahead(site) }
 }
 
-// What an office holds of one quadrant. `rivals` has only those that take some of it within
-// `reach`.
-data Quarter { frame: Frame, reach: Spot, rivals: List<Rival> }
+// What an office holds of one quadrant.
+data Quarter {
+  frame: Frame,
+  reach: Spot,
+  takers: List<Rival>,  // These take some of the ground within reach.
+  losers: List<Rival>,  // These tie over an area, and are listed later.
+}
 
 fn Quarter.new(network: Network, office: Size, frame: Frame, area: Area) -> Quarter {
   var rivals = List<Rival>()
@@ -79,15 +87,27 @@ fn Quarter.new(network: Network, office: Size, frame: Frame, area: Area) -> Quar
   }
 
   far = reach(rivals, frame.limit(area))
-  Quarter { frame, reach: far, rivals: rivals.filter(rival => rival.takes(far)) }
+  Quarter {
+    frame,
+    reach: far,
+    takers: rivals.filter(rival => rival.takes(far)),
+    losers: rivals.filter(rival => rival.loses_ties()),
+  }
 }
 
 const center = Spot { u: 0, v: 0 }
 
 // This quarter's stretch of the region's outline, which goes through the origin if it has no area.
 fn Quarter.border(self) -> List<Corner> {
-  stairs = staircase(@rivals, Window { near: center, far: @reach })
+  stairs = staircase(@takers, Window { near: center, far: @reach })
   if stairs.is_empty() { [@frame.corner(center)] } else { @frame.path(stairs) }
+}
+
+fn Quarter.ties(self) -> List<Tie> {
+  tied_windows(@losers, @reach).filter_map(tied => {
+    path = @frame.path([tied.window.near] + staircase(@takers, tied.window))
+    Tie { others: tied.rivals, outline: try Polygon.of(path) }
+  })
 }
 
 fn region(network: Network, office: Size, area: Area) -> Region {
@@ -96,5 +116,9 @@ fn region(network: Network, office: Size, area: Area) -> Region {
 
   quarters =
     Direction.all.map(direction => Quarter(network, office, Frame { origin, direction }, area))
-  Region { office, outline: Polygon.of(quarters.flat_map(quarter => quarter.border())) }
+  Region {
+    office,
+    outline: Polygon.of(quarters.flat_map(quarter => quarter.border())),
+    ties: quarters.flat_map(quarter => quarter.ties()),
+  }
 }

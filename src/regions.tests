@@ -28,6 +28,22 @@ test "the first office on a diagonal takes both areas of ties" {
     == ["0,0 10,0 10,3 6,3 3,6 3,10 0,10", "6,3 10,3 10,10 3,10 3,6"]
 }
 
+fn ties(positions: [(Coordinate, Coordinate)]) -> List<Text> {
+  regions(network_at(positions), field).flat_map(region => {
+    region.ties.map(tie => "{region.office} with {tie.others}: {sketch(tie.outline)}")
+  })
+}
+
+test "offices tie over an area only if they're on a diagonal" {
+  expect ties([(3, 3), (6, 6)])
+    == ["0 with [1]: 0,6 3,6 3,10 0,10", "0 with [1]: 6,0 10,0 10,3 6,3"]
+  expect ties([(3, 3), each((6, 7), (7, 3))]) == []
+}
+
+test "three offices can tie over an area" {
+  expect ties([(3, 3), (6, 6), (5, 5)]).has("0 with [1, 2]: 6,0 10,0 10,3 6,3")
+}
+
 test "an office that's never the nearest has no outline" {
   expect outlines([(5, 5), each((5, 5), (5, 30))])[1] == "nothing"
 }
@@ -89,12 +105,35 @@ fn expect_shape(polygon: Polygon?, inside: [Probe]) {
   expect 2 * shape.eighths() == inside.size
 }
 
+// Each probe with a tie is in one piece that names just its nearest offices, and no piece has more.
+fn expect_ties(region: Region, nearest: Map<List<Size>, List<Probe>>) {
+  expect region.ties.all(tie => nearest.has([region.office] + tie.others))
+  for offices, inside in nearest {
+    if offices[0] != region.office or offices.size == 1 { continue }
+    var left = copy inside
+    for tie in region.ties.filter(tie => tie.others == offices[1..]) {
+      edges = sides(tie.outline)
+      expect_shape(tie.outline, left.filter(probe => encloses(edges, probe)))
+      left.retain(probe => not encloses(edges, probe))
+    }
+
+    expect left == []
+  }
+}
+
 fn expect_exact(network: Network, area: Area) {
   all = regions(network, area)
-  owners = probes(area).group_by(probe => nearest_offices(network, probe)[0])
+  nearest = probes(area).group_by(probe => nearest_offices(network, probe))
   expect all.size == network.offices.size - (if network.closed is none { 0 } else { 1 })
   for region in all {
-    expect_shape(region.outline, owners.get(region.office) else [])
+    served = nearest.filter_map((offices, inside) => if offices[0] == region.office {
+      inside
+    } else {
+      none
+    })
+
+    expect_shape(region.outline, served.flat_map(inside => inside))
+    expect_ties(region, nearest)
   }
 }
 

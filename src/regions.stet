@@ -11,7 +11,12 @@ pub data Region {
   office: Size,
   outline: Polygon?,  // It's none if the office serves no area.
   ties: List<Tie> = [],
+  spurs: List<Spur> = [],
 }
+
+// A line with no width that an office serves beyond its outline. It runs along a border between
+// later offices, where all of them tie. It's a single point if that's all that the office serves.
+pub data Spur { from: Corner, to: Corner }
 
 // A part of a region in which exactly these later offices are as near as the region's own.
 pub data Tie { others: List<Size>, outline: Polygon }
@@ -70,10 +75,13 @@ fn Frame.rival(self, network: Network, office: Size, other: Size) -> Rival {
   Rival { office: other, is_earlier: other < office, lead, ahead: @ahead(site) }
 }
 
+const center = Spot { u: 0, v: 0 }
+
 // What an office holds of one quadrant.
 data Quarter {
   frame: Frame,
   reach: Spot,
+  stairs: List<Spot>,
   takers: List<Rival>,  // These take some of the ground within reach.
   losers: List<Rival>,  // These tie over an area, and are listed later.
 }
@@ -87,20 +95,19 @@ fn Quarter.new(network: Network, office: Size, frame: Frame, area: Area) -> Quar
   }
 
   far = reach(rivals, frame.limit(area))
-  Quarter {
-    frame,
-    reach: far,
-    takers: rivals.filter(rival => rival.takes(far)),
-    losers: rivals.filter(rival => rival.loses_ties()),
-  }
+  takers = rivals.filter(rival => rival.takes(far))
+  stairs = staircase(takers, Window { near: center, far })
+  Quarter { frame, reach: far, stairs, takers, losers: rivals.filter(rival => rival.loses_ties()) }
 }
-
-const center = Spot { u: 0, v: 0 }
 
 // This quarter's stretch of the region's outline, which goes through the origin if it has no area.
 fn Quarter.border(self) -> List<Corner> {
-  stairs = staircase(@takers, Window { near: center, far: @reach })
-  if stairs.is_empty() { [@frame.corner(center)] } else { @frame.path(stairs) }
+  if @stairs.is_empty() { [@frame.corner(center)] } else { @frame.path(@stairs) }
+}
+
+// How far along each axis this quarter has area beside it.
+fn Quarter.extent(self) -> Spot {
+  Spot { u: @stairs.last()?.u else 0, v: @stairs.first()?.v else 0 }
 }
 
 fn Quarter.ties(self) -> List<Tie> {
@@ -110,15 +117,33 @@ fn Quarter.ties(self) -> List<Tie> {
   })
 }
 
+// Two neighboring quarters share half an axis. It has a spur if the office reaches farther along it
+// than the area of either quarter does.
+fn spur_between(a: Quarter, b: Quarter) -> Spur? {
+  (from, to) = if a.frame.direction.x == b.frame.direction.x {
+    (Spot { u: max(a.extent().u, b.extent().u), v: 0 }, Spot { u: a.reach.u, v: 0 })
+  } else {
+    (Spot { u: 0, v: max(a.extent().v, b.extent().v) }, Spot { u: 0, v: a.reach.v })
+  }
+
+  if from == to { none } else { Spur { from: a.frame.corner(from), to: a.frame.corner(to) } }
+}
+
 fn region(network: Network, office: Size, area: Area) -> Region {
   origin = area.closest_point(network.offices[office].at)
   if network.nearest(origin) != office { return Region { office, outline: none } }
 
   quarters =
     Direction.all.map(direction => Quarter(network, office, Frame { origin, direction }, area))
-  Region {
-    office,
-    outline: Polygon.of(quarters.flat_map(quarter => quarter.border())),
-    ties: quarters.flat_map(quarter => quarter.ties()),
+  outline = Polygon.of(quarters.flat_map(quarter => quarter.border()))
+  var spurs = List<Spur>()
+  for i, quarter in quarters {
+    if spur_between(quarter, quarters[(i + 1) % quarters.size]) is some(spur) { spurs.push(spur) }
   }
+
+  if outline is none and spurs.is_empty() {
+    spurs.push(Spur { from: Corner.of(origin), to: Corner.of(origin) })
+  }
+
+  Region { office, outline, ties: quarters.flat_map(quarter => quarter.ties()), spurs }
 }

@@ -48,6 +48,17 @@ test "an office that's never the nearest has no outline" {
   expect outlines([(5, 5), each((5, 5), (5, 30))])[1] == "nothing"
 }
 
+test "the first office keeps the border between two that tie with it" {
+  expect regions(network_at([(2, 5), (4, 7), (4, 3)]), field)[0].spurs
+    == [Spur { from: Corner { x: 8, y: 10 }, to: Corner { x: 20, y: 10 } }]
+}
+
+test "an office outside the area may serve just one point" {
+  region = regions(network_at([(-1, 0), (1, 0), (0, 1)]), field)[0]
+  expect region.outline is none
+  expect region.spurs == [Spur { from: Corner { x: 0, y: 0 }, to: Corner { x: 0, y: 0 } }]
+}
+
 // The model works in eighths of a unit, and measures every distance directly.
 data Probe { x: Int, y: Int }
 
@@ -78,8 +89,10 @@ fn probes(area: Area) -> List<Probe> {
   all
 }
 
+fn probe_at(corner: Corner) -> Probe { Probe { x: 4 * corner.x, y: 4 * corner.y } }
+
 fn sides(polygon: Polygon) -> List<(Probe, Probe)> {
-  corners = polygon.corners.map(corner => Probe { x: 4 * corner.x, y: 4 * corner.y })
+  corners = polygon.corners.map(probe_at)
   List.filled_by(corners.size, i => (corners[i], corners[(i + 1) % corners.size]))
 }
 
@@ -121,6 +134,36 @@ fn expect_ties(region: Region, nearest: Map<List<Size>, List<Probe>>) {
   }
 }
 
+fn is_on(side: (Probe, Probe), probe: Probe) -> Bool {
+  (a, b) = side
+  (b.x - a.x) * (probe.y - a.y) == (b.y - a.y) * (probe.x - a.x)
+    and min(a.x, b.x) <= probe.x <= max(a.x, b.x)
+    and min(a.y, b.y) <= probe.y <= max(a.y, b.y)
+}
+
+// Every point of the quarter-unit grid, even on a border, is drawn as part of its office's region.
+// Between its ends, a spur has only points that its office serves and that the outline leaves out.
+fn expect_borders(region: Region, network: Network, area: Area) {
+  edges = region.outline.map(sides) else []
+  spurs = region.spurs.map(spur => (probe_at(spur.from), probe_at(spur.to)))
+  for x in 8 * area.west..=8 * area.east by 2 {
+    for y in 8 * area.south..=8 * area.north by 2 {
+      probe = Probe { x, y }
+      is_served = nearest_offices(network, probe)[0] == region.office
+      is_in_outline = encloses(edges, probe) or edges.any(edge => is_on(edge, probe))
+      if is_served {
+        expect is_in_outline or spurs.any(spur => is_on(spur, probe))
+      }
+
+      for (from, to) in spurs {
+        if is_on((from, to), probe) and (from == to or (probe != from and probe != to)) {
+          expect is_served and not is_in_outline
+        }
+      }
+    }
+  }
+}
+
 fn expect_exact(network: Network, area: Area) {
   all = regions(network, area)
   nearest = probes(area).group_by(probe => nearest_offices(network, probe))
@@ -134,6 +177,7 @@ fn expect_exact(network: Network, area: Area) {
 
     expect_shape(region.outline, served.flat_map(inside => inside))
     expect_ties(region, nearest)
+    expect_borders(region, network, area)
   }
 }
 

@@ -11,6 +11,14 @@ pub fn Proposal.title(self, today: Network) -> Text {
   }
 }
 
+// The offices as they would be.
+pub fn Proposal.applied_to(self, today: Network) -> Network {
+  match self {
+    :close(office) => today.closing(office)
+    :open(office) => today.opening(office)
+  }
+}
+
 // One place's trip today, and its trip to another office under a proposal.
 pub data Move { before: Trip, after: Trip }
 
@@ -22,11 +30,7 @@ pub data Impact { after: Coverage, moves: List<Move> }
 // Compares a proposal, by itself, with today's offices.
 pub fn assess(today: Coverage, proposal: Proposal) -> Impact {
   require if proposal is :close(office) { today.network.can_close(office) }
-  claim result.after.network == match proposal {
-    :close(office) => today.network.closing(office)
-    :open(office) => today.network.opening(office)
-  }
-
+  claim result.after.network == proposal.applied_to(today.network)
   claim have_same_places(today.trips, result.after.trips)
   claim result.moves == changed_trips(today.trips, result.after.trips)
 

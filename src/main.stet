@@ -7,6 +7,7 @@ import ./grid { Area }
 import ./impact { Proposal }
 import ./input { BadInput }
 import ./network { Network }
+import ./regions
 import ./report
 import ./sheets
 
@@ -23,8 +24,8 @@ type Request =
 
 type Command =
   | report(offices: cli.File, population: cli.File)  // sum up today's regions and each proposal
-  // list the points that each proposal reassigns, as CSV
-  | moves(offices: cli.File, population: cli.File)
+  | moves(offices: cli.File, population: cli.File)   // list who is reassigned, as CSV
+  | regions(offices: cli.File)                       // list the polygons and ties, as CSV
 
 Options is cli.Cli { area as "--area WEST,SOUTH,EAST,NORTH", command as "COMMAND" }
 Request is cli.Cli { close as "--close NAME", open as "--open NAME,X,Y" }
@@ -54,6 +55,15 @@ fn read_proposals(options: Options, today: Network) -> List<Proposal> {
   options.proposals.map(request => read_proposal(request, today))
 }
 
+// For a command that shows one layout of offices.
+fn read_only_proposal(options: Options, today: Network) -> Proposal? {
+  if options.proposals.size > 1 {
+    fail BadInput { message: "this command shows one proposal at a time" }
+  }
+
+  read_proposals(options, today).first()
+}
+
 fn print_report(today: Coverage, options: Options, print: fn([u8]) fails io.Error) {
   proposals = read_proposals(options, today.network)
   print(report.describe_today(today))
@@ -74,6 +84,14 @@ fn print_moves(today: Coverage, options: Options, print: fn([u8]) fails io.Error
   }
 }
 
+fn print_regions(today: Network, options: Options, print: fn([u8]) fails io.Error) {
+  network = read_only_proposal(options, today)?.applied_to(today) else today
+  print(sheets.regions_header)
+  for region in regions.regions(network, options.area) {
+    print(sheets.region_rows(region, network))
+  }
+}
+
 // Each command checks all of its input before it prints anything.
 fn run(options: Options, print: fn([u8]) fails io.Error) {
   match options.command {
@@ -81,6 +99,7 @@ fn run(options: Options, print: fn([u8]) fails io.Error) {
       print_report(read_coverage(offices, population, options.area), options, print)
     :moves(offices, population) =>
       print_moves(read_coverage(offices, population, options.area), options, print)
+    :regions(offices) => print_regions(read_file(offices, input.read_offices), options, print)
   }
 }
 

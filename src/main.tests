@@ -77,6 +77,32 @@ test "moves lists each reassigned point under each proposal" with scenarios {
   })
 }
 
+test "regions lists polygons, ties and spurs, today or under one proposal" with scenarios {
+  with_tool(() => {
+    write_file("offices", "name,x,y\nA,-2,0\nB,-1,1\nC,-1,-1\nFar,90,0\n")
+    expect csv.rows(run_command("regions offices --area -3,-2,1,2").stdout, ',')
+        .map(row => row.join("|"))
+      == [
+        "kind|office|tied_with|area|wkt",
+        "region|A||5|POLYGON ((-3 -2, -2 -2, -2 -1, -1 0, -2 1, -2 2, -3 2, -3 -2))",
+        "tie|A|B|1|POLYGON ((-3 1, -2 1, -2 2, -3 2, -3 1))",
+        "tie|A|C|1|POLYGON ((-3 -2, -2 -2, -2 -1, -3 -1, -3 -2))",
+        "spur|A||0|LINESTRING (-1 0, 1 0)",
+        "region|B||5.5|POLYGON ((-1 0, 1 0, 1 2, -2 2, -2 1, -1 0))",
+        "region|C||5.5|POLYGON ((-2 -2, 1 -2, 1 0, -1 0, -2 -1, -2 -2))",
+        "region|Far||0|POLYGON EMPTY",
+      ]
+
+    write_file("offices", "name,x,y\nA,-1,0\nB,0,0\n")
+    expect run_command("regions offices --area -2,0,2,1").stdout
+      .contains("((-2 0, -0.5 0, -0.5 1, -2 1, -2 0))")
+    expect csv.rows(run_command("regions offices --area -2,0,2,1 --close A").stdout, ',')[1..]
+      == [["region", "B", "", "4", "POLYGON ((-2 0, 2 0, 2 1, -2 1, -2 0))"]]
+    expect run_command("regions offices --area -2,0,2,1 --close A --close B")
+      == refused("this command shows one proposal at a time")
+  })
+}
+
 test "bad input is refused before anything is printed" with scenarios {
   with_tool(() => {
     expect run_command("report {inputs} --close Mid --close Nowhere")

@@ -20,3 +20,12 @@ expect average(1, 8) == "0.13"
 expect average(-1, 8) == "-0.13"
 expect average(3000, 3) == "1,000.00"
 expect average(0, 0) == "-"
+
+// Writes a number of eighths exactly, as in 2.375.
+pub fn eighths(count: i128) -> Text {
+  sign = if count < 0 { "-" } else { "" }
+  fractions = ["", ".125", ".25", ".375", ".5", ".625", ".75", ".875"]
+  "{sign}{count.abs() / 8}{fractions[Int(count.abs() % 8)]}"
+}
+
+expect [0, -4, 19, -16].map(count => eighths(count)) == ["0", "-0.5", "2.375", "-2"]

@@ -7,6 +7,7 @@ import ./grid { Area }
 import ./impact { Proposal }
 import ./input { BadInput }
 import ./network { Network }
+import ./picture
 import ./regions
 import ./report
 import ./sheets
@@ -26,6 +27,7 @@ type Command =
   | report(offices: cli.File, population: cli.File)  // sum up today's regions and each proposal
   | moves(offices: cli.File, population: cli.File)   // list who is reassigned, as CSV
   | regions(offices: cli.File)                       // list the polygons and ties, as CSV
+  | map(offices: cli.File, population: cli.File)     // draw the regions and people, as SVG
 
 Options is cli.Cli { area as "--area WEST,SOUTH,EAST,NORTH", command as "COMMAND" }
 Request is cli.Cli { close as "--close NAME", open as "--open NAME,X,Y" }
@@ -92,6 +94,14 @@ fn print_regions(today: Network, options: Options, print: fn([u8]) fails io.Erro
   }
 }
 
+fn print_map(today: Coverage, options: Options, print: fn([u8]) fails io.Error) {
+  if read_only_proposal(options, today.network) is some(proposal) {
+    print(picture.draw_proposal(today, proposal, options.area))
+  } else {
+    print(picture.draw_today(today, options.area))
+  }
+}
+
 // Each command checks all of its input before it prints anything.
 fn run(options: Options, print: fn([u8]) fails io.Error) {
   match options.command {
@@ -100,6 +110,8 @@ fn run(options: Options, print: fn([u8]) fails io.Error) {
     :moves(offices, population) =>
       print_moves(read_coverage(offices, population, options.area), options, print)
     :regions(offices) => print_regions(read_file(offices, input.read_offices), options, print)
+    :map(offices, population) =>
+      print_map(read_coverage(offices, population, options.area), options, print)
   }
 }
 

@@ -103,6 +103,15 @@ test "regions lists polygons, ties and spurs, today or under one proposal" with 
   })
 }
 
+test "map draws today or one proposal" with scenarios {
+  with_tool(() => {
+    expect run_command("map {inputs}").stdout.contains(">Today</text>")
+    expect run_command("map {inputs} --close Mid").stdout.contains(">Close Mid</text>")
+    expect run_command("map {inputs} --close Mid --open New,1,1")
+      == refused("this command shows one proposal at a time")
+  })
+}
+
 test "bad input is refused before anything is printed" with scenarios {
   with_tool(() => {
     expect run_command("report {inputs} --close Mid --close Nowhere")

@@ -129,7 +129,7 @@ fn spur_between(a: Quarter, b: Quarter) -> Spur? {
   if from == to { none } else { Spur { from: a.frame.corner(from), to: a.frame.corner(to) } }
 }
 
-fn region(network: Network, office: Size, area: Area) -> Region {
+pub fn region(network: Network, office: Size, area: Area) -> Region {
   origin = area.closest_point(network.offices[office].at)
   if network.nearest(origin) != office { return Region { office, outline: none } }
 

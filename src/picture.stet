@@ -1,0 +1,230 @@
+// The map, as SVG. Only here are positions rounded, to a hundredth of a pixel.
+import markup
+import ./coverage { Coverage, Place }
+import ./grid { Area, Point }
+import ./impact { Impact, Move, Proposal }
+import ./network { Network }
+import ./regions { Region }
+import ./report { describe_people, describe_worst_served }
+import ./shapes { Corner, Polygon }
+
+// These are in pixels. The map's longer side is `map_size`.
+const map_size = 960.0
+const margin = 40.0
+const heading_height = 90.0
+const legend_height = 80.0
+const largest_dot = 13.0
+const smallest_dot = 1.5
+
+const region_colors: List<Text> = [
+  "#cfe3f5", "#fbe3c0", "#d5ecd0", "#e6d9f0", "#fbf3bd", "#c9ebe7",
+  "#f6d8e2", "#e3e0d2", "#d6dcf7", "#e6f0bf", "#f3dccb",
+]
+
+// What the map shows happening to a place's people.
+table Fate | color: Str | label: Str {
+  stays    | "#5b6570"  | "people"
+  farther  | "#d1352b"  | "travel farther"
+  as_far   | "#9a6a00"  | "move, same trip"
+  nearer   | "#1568c4"  | "travel less"
+}
+
+fn fate(move: Move) -> Fate {
+  extra = move.extra_length()
+  if extra > 0 { :farther } else if extra == 0 { :as_far } else { :nearer }
+}
+
+// Turns positions into pixels, with north at the top.
+data View { area: Area, scale: F64 }
+
+fn View.new(area: Area) -> View {
+  View { area, scale: map_size / F64(max(area.east - area.west, area.north - area.south)) }
+}
+
+fn View.width(self) -> F64 { F64(@area.east - @area.west) * @scale }
+fn View.height(self) -> F64 { F64(@area.north - @area.south) * @scale }
+
+fn View.pixel(self, corner: Corner) -> (F64, F64) {
+  x = F64(corner.x - 2 * @area.west) / 2.0 * @scale
+  y = F64(2 * @area.north - corner.y) / 2.0 * @scale
+  (rounded(margin + x), rounded(heading_height + y))
+}
+
+fn rounded(pixels: F64) -> F64 { (pixels * 100.0).round() / 100.0 }
+
+fn View.points(self, polygon: Polygon) -> Text {
+  polygon.corners.map(corner => @pixel(corner)).map(((x, y)) => "{x},{y}").join(" ")
+}
+
+pub fn draw_today(today: Coverage, area: Area) -> Text {
+  draw("Today", Impact { after: today, moves: [] }, none, View(area))
+}
+
+// Draws the regions as they would be, and marks the people who would move.
+pub fn draw_proposal(today: Coverage, proposal: Proposal, area: Area) -> Text {
+  former: Polygon? = match proposal {
+    :close(office) => regions.region(today.network, office, area).outline
+    :open(_) => none
+  }
+
+  draw(proposal.title(today.network), impact.assess(today, proposal), former, View(area))
+}
+
+fn draw(title: Str, impact: Impact, former: Polygon?, view: View) -> Text {
+  network = impact.after.network
+  all = regions.regions(network, view.area)
+  var layers = all.map(region => draw_ground(region, network, view))
+  layers += all.flat_map(region => draw_spurs(region, network, view))
+  if former is some(outline) { layers.push(former_outline(view.points(outline))) }
+
+  layers += draw_people(impact, view)
+  layers += List.filled_by(network.offices.size, office => draw_office(network, office, view))
+  layers.push(draw_legend(impact, rounded(heading_height + view.height() + 40.0)))
+
+  width = map_size + 2.0 * margin
+  height = (heading_height + view.height() + legend_height).ceil()
+  svg: Html = """
+    <svg xmlns="http://www.w3.org/2000/svg" width="{width}" height="{height}" viewBox="0 0 {width} {height}" font-family="sans-serif" font-size="14">
+    <pattern id="hatch" width="7" height="7" patternUnits="userSpaceOnUse">
+    <rect width="7" height="1" fill="#39424c" fill-opacity="0.55"/>
+    </pattern>
+    <rect width="100%" height="100%" fill="white"/>
+    <text font-size="22" font-weight="bold" x="{margin}" y="34">{title}</text>
+    <text x="{margin}" y="58">{describe_worst_served(impact.after)}</text>
+    {layers}</svg>
+
+    """
+
+  svg.xml()
+}
+
+fn color_of(region: Region) -> Str { region_colors[region.office % region_colors.size] }
+
+// The region, with its areas of ties hatched.
+fn draw_ground(region: Region, network: Network, view: View) -> Html {
+  outline = region.outline else return ""
+  name = network.offices[region.office].name
+  var ties = List<Html>()
+  for tie in region.ties {
+    others = tie.others.map(other => network.offices[other].name).join("; ")
+    ties.push(hatching(view.points(tie.outline), "{name}, tied with {others}"))
+  }
+
+  "<polygon stroke='#39424c' stroke-width='1.5' stroke-linejoin='round' fill='{color_of(region)}' points='{view.points(outline)}'><title>{name}</title></polygon>\n{ties}"
+}
+
+fn draw_spurs(region: Region, network: Network, view: View) -> List<Html> {
+  name = network.offices[region.office].name
+  region.spurs.map(
+    spur => ribbon(view.pixel(spur.from), view.pixel(spur.to), color_of(region), name)
+  )
+}
+
+// A dot's area shows its population, except that none is too small to see. Dots shrink as they
+// crowd.
+fn draw_people(impact: Impact, view: View) -> List<Html> {
+  trips = impact.after.trips
+  worst = impact.after.worst_served() else return []
+  most = trips.map(trip => trip.place.people).max() else panic("the worst trip is one of them")
+  spacing = (view.width() * view.height() / F64(trips.size)).sqrt()
+  largest = min(0.45 * spacing, largest_dot)
+  fates = Map.of(impact.moves, move => (move.before.place.at, fate(move)))
+
+  var dots = List<Html>()
+  for trip in trips {
+    Place { at, people } = trip.place
+    (x, y) = view.pixel(Corner.of(at))
+    radius = max(largest * (F64(people) / F64(most)).sqrt(), min(smallest_dot, largest / 2.0))
+    color = (fates.get(at) else Fate.stays).color
+    office = impact.after.network.offices[trip.office].name
+    dots.push(
+      "<circle cx='{x}' cy='{y}' r='{rounded(radius)}' fill='{color}' fill-opacity='0.7'><title>{describe_people(people)} at {at.text()}, {trip.length} from {office}</title></circle>\n"
+    )
+  }
+
+  (x, y) = view.pixel(Corner.of(worst.place.at))
+  dots.push(worst_ring(x, y, largest_dot + 3.0))
+  dots
+}
+
+// An office outside the area is marked at the nearest point of the edge, with its real position.
+fn draw_office(network: Network, index: Size, view: View) -> Html {
+  office = network.offices[index]
+  (x, y) = view.pixel(Corner.of(view.area.closest_point(office.at)))
+  var label = copy office.name
+  if not view.area.has(office.at) { label.add(", outside at {office.at}") }
+  if not network.is_open(index) { label.add(" (closed)") }
+
+  // A label near the side of the picture runs inward.
+  anchor = if x < 3.0 * margin { "start" } else if x > map_size - margin { "end" } else { "middle" }
+  """
+    <g transform="translate({x} {y})">{office_mark(network.is_open(index))}
+    <text y="-12" text-anchor="{anchor}" font-weight="bold" stroke="white" stroke-width="3"
+      stroke-linejoin="round" paint-order="stroke">{label}</text></g>
+
+    """
+}
+
+fn draw_legend(impact: Impact, y: F64) -> Html {
+  swatch = "-9,-9 9,-9 9,9 -9,9"
+  var keys: List<(Html, Text)> = [
+    (office_mark(is_open: true), "office"),
+    (hatching(swatch, "area of ties"), "area of ties"),
+    (ribbon((-7.0, 0.0), (7.0, 0.0), "white", "line of ties"), "line of ties"),
+    (worst_ring(0.0, 0.0, 8.0), "worst served"),
+  ]
+
+  for shown in Fate.all {
+    if shown is :stays or impact.moves.any(move => fate(move) == shown) {
+      keys.push(("<circle r='6' fill='{shown.color}' fill-opacity='0.7'/>", shown.label))
+    }
+  }
+
+  if impact.after.network.closed is not none {
+    keys.push((former_outline(swatch), "former region"))
+  }
+
+  var entries = List<Html>(), x = margin + 9.0
+  for (symbol, label) in keys {
+    entries.push(
+      "<g transform='translate({x} {y})'>{symbol}<text x='16' y='5'>{label}</text></g>\n"
+    )
+    x += 42.0 + 7.0 * F64(label.size)
+  }
+
+  "{entries}"
+}
+
+// The map and its legend share these symbols.
+
+fn office_mark(is_open: Bool) -> Html {
+  (fill, stroke) = if is_open { ("#1d232a", "white") } else { ("white", "#d1352b") }
+  "<rect x='-6' y='-6' width='12' height='12' fill='{fill}' stroke='{stroke}' stroke-width='2'/>"
+}
+
+fn hatching(points: Str, title: Str) -> Html {
+  """
+    <polygon points="{points}" fill="url(#hatch)" stroke="#39424c" stroke-width="0.5">
+    <title>{title}</title></polygon>
+
+    """
+}
+
+// A spur has no width, so it's drawn as a thin ribbon in its region's color.
+fn ribbon(from: (F64, F64), to: (F64, F64), color: Str, title: Str) -> Html {
+  ((x1, y1), (x2, y2)) = (from, to)
+  """
+    <g stroke-linecap="round"><title>{title}</title>
+    <line x1="{x1}" y1="{y1}" x2="{x2}" y2="{y2}" stroke="#39424c" stroke-width="6"/>
+    <line x1="{x1}" y1="{y1}" x2="{x2}" y2="{y2}" stroke="{color}" stroke-width="4"/></g>
+
+    """
+}
+
+fn former_outline(points: Str) -> Html {
+  "<polygon points='{points}' fill='none' stroke='#d1352b' stroke-width='2' stroke-dasharray='7 5'/>\n"
+}
+
+fn worst_ring(x: F64, y: F64, radius: F64) -> Html {
+  "<circle cx='{x}' cy='{y}' r='{radius}' fill='none' stroke='#7a1fa2' stroke-width='3'/>\n"
+}

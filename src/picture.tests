@@ -1,0 +1,45 @@
+import ./fixtures { network_at, places_at }
+import ./network { Office }
+
+// One unit is 96 pixels, and the north-west corner is at (40, 90).
+const field = Area { west: 0, south: 0, east: 10, north: 5 }
+
+fn today() -> Coverage {
+  Coverage(network_at([(1, 1), (3, 3)]), places_at([(0, 0, 400), (9, 0, 100), (5, 5, 25)]))
+}
+
+fn dot(x: Int, y: Int, radius: F64, fate: Fate) -> Text {
+  "<circle cx='{x}' cy='{y}' r='{radius}' fill='{fate.color}'"
+}
+
+test "today's map has the regions, their ties and the worst-served point, with north at the top" {
+  svg = draw_today(today(), field)
+  expect svg.contains("points='328,474 1000,474 1000,90 136,90 136,282'><title>3,3</title>")
+  expect svg.contains(hatching("328,570 1000,570 1000,474 328,474", "1,1, tied with 3,3").text())
+  expect svg.contains(worst_ring(904.0, 570.0, 16.0).text())
+  expect svg.contains(dot(40, 570, 13.0, :stays))
+  expect not svg.contains("former region")
+}
+
+test "a closure's map shows the former region, and who travels farther" {
+  svg = draw_proposal(today(), :close(0), field)
+  expect svg.contains(
+    former_outline("40,570 1000,570 1000,474 328,474 136,282 136,90 40,90").text()
+  )
+  expect svg.contains("1,1 (closed)")
+  expect svg.contains(dot(40, 570, 13.0, :farther))
+  expect svg.contains(dot(904, 570, 6.5, :as_far))
+  expect svg.contains(dot(520, 90, 3.25, :stays))
+}
+
+test "an opening's map shows who travels less, and escapes the name" {
+  svg = draw_proposal(today(), :open(Office { name: "<A&B>", at: Point { x: 12, y: 0 } }), field)
+  expect svg.contains(dot(904, 570, 6.5, :nearer))
+  expect svg.contains("&lt;A&amp;B&gt;, outside at (12, 0)")
+  expect not svg.contains("<A&B>")
+}
+
+test "a spur is drawn, even where nobody lives" {
+  svg = draw_today(Coverage(network_at([(1, 2), (2, 3), (2, 1)]), []), field)
+  expect svg.contains(ribbon((232.0, 378.0), (1000.0, 378.0), region_colors[0], "1,2").text())
+}

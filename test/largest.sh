@@ -1,0 +1,42 @@
+#!/bin/sh
+# Runs the built program, $PROGRAM, on the largest numbers that it takes, and at a nation's size.
+set -eu
+
+expect_text() {
+  grep -qF -- "$1" out || { echo "expected '$1', but got: $(head -20 out)"; exit 1; }
+}
+
+# Ten billion people cross the largest area, so the totals don't fit in 64 bits.
+edge=1000000000
+area=-$edge,-$edge,$edge,$edge
+printf 'name,x,y\nNear,%s,%s\nFar,-%s,-%s\n' $edge $edge $edge $edge > offices
+printf 'x,y,people\n%s,%s,10000000000\n' $edge $edge > people
+"$PROGRAM" report offices people --area $area --close Near > out
+expect_text 'Extra travel: 40,000,000,000,000,000,000 in all, 4,000,000,000.00 on average'
+"$PROGRAM" moves offices people --area $area --close Near > out
+expect_text '10000000000,Near,Far,0,4000000000,4000000000'
+"$PROGRAM" regions offices --area $area --close Near > out
+expect_text '"Far","","4000000000000000000",'
+"$PROGRAM" map offices people --area $area > out
+expect_text "points='1000,1050 1000,90 40,90'"
+
+# 1,200 offices, and three people at each of a million points.
+area=0,0,1000,1000
+awk 'BEGIN { print "name,x,y"; for (i = 0; i < 1200; i++) print "O" i "," i * i % 997 "," i * 37 % 991 }' > offices
+awk 'BEGIN { print "x,y,people"; for (x = 0; x < 1000; x++) for (y = 0; y < 1000; y++) print x "," y ",3" }' > people
+
+"$PROGRAM" report offices people --area $area --close O7 --open New,500,500 > out
+grep -q '^Total  *3,000,000 ' out
+served=$(awk '$1 == "O7" { gsub(",", "", $4); print $4; exit }' out)
+
+# The closure moves all of that office's people, and nobody else.
+"$PROGRAM" moves offices people --area $area --close O7 > out
+awk -F, -v served="$served" '
+  NR > 1 { moved += $4; if ($5 != "O7") others++ }
+  END { exit !(served > 0 && moved == served && others == 0) }' out
+
+"$PROGRAM" regions offices --area $area > out
+tr -d '"' < out | awk -F, '$1 == "region" { total += $4 } END { exit total != 1000000 }'
+
+"$PROGRAM" map offices people --area $area --close O7 | grep -c '<title>3 people at' > out
+expect_text 1000000

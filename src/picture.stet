@@ -84,7 +84,8 @@ fn draw(title: Str, impact: Impact, former: Polygon?, view: View) -> Text {
   width = map_size + 2.0 * margin
   height = (heading_height + view.height() + legend_height).ceil()
   svg: Html = """
-    <svg xmlns="http://www.w3.org/2000/svg" width="{width}" height="{height}" viewBox="0 0 {width} {height}" font-family="sans-serif" font-size="14">
+    <svg xmlns="http://www.w3.org/2000/svg" width="{width}" height="{height}" viewBox="0 0 {width} {height}"
+      font-family="sans-serif" font-size="14">
     <pattern id="hatch" width="7" height="7" patternUnits="userSpaceOnUse">
     <rect width="7" height="1" fill="#39424c" fill-opacity="0.55"/>
     </pattern>
@@ -110,7 +111,11 @@ fn draw_ground(region: Region, network: Network, view: View) -> Html {
     ties.push(hatching(view.points(tie.outline), "{name}, tied with {others}"))
   }
 
-  "<polygon stroke='#39424c' stroke-width='1.5' stroke-linejoin='round' fill='{color_of(region)}' points='{view.points(outline)}'><title>{name}</title></polygon>\n{ties}"
+  """
+    <polygon stroke='#39424c' stroke-width='1.5' stroke-linejoin='round' fill='{color_of(region)}'
+      points='{view.points(outline)}'><title>{name}</title></polygon>
+    {ties}
+    """
 }
 
 fn draw_spurs(region: Region, network: Network, view: View) -> List<Html> {

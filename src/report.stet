@@ -17,7 +17,8 @@ pub fn describe_today(today: Coverage) -> Text {
 
   total = populations.sum()
   rows.push(["Total", "", with_commas(total), average(travel.sum(), total)])
-  "Today\n{describe_worst_served(today)}\n\n{unicode.format_table(rows, [:left, :left, :right, :right])}"
+  offices = unicode.format_table(rows, [:left, :left, :right, :right])
+  "Today\n{describe_worst_served(today)}\n\n{offices}"
 }
 
 pub fn describe_proposal(today: Coverage, proposal: Proposal, impact: Impact) -> Text {
@@ -29,12 +30,13 @@ pub fn describe_proposal(today: Coverage, proposal: Proposal, impact: Impact) ->
 
   moved = people_moved(impact.moves)
   extra = extra_travel(impact.moves)
+  range = "{with_commas(least)} to {with_commas(most)}"
   farther = people_moved(impact.moves.filter(move => move.extra_length() > 0))
   """
     {title}
     Reassigned: {describe_people(moved)}
     Traveling farther: {describe_people(farther)}
-    Extra travel: {with_commas(extra)} in all, {average(extra, moved)} on average, {with_commas(least)} to {with_commas(most)} each
+    Extra travel: {with_commas(extra)} in all, {average(extra, moved)} on average, {range} each
     {worst_served}
 
     {transfer_table(today, proposal, impact)}

@@ -18,3 +18,19 @@ SPEC.md is silent on these. Each says what the program does for now.
 6. Nobody travels farther than the people at the point that's called worst served.
 7. The regions are exact: they cover the service area without gap or overlap, each holds just the
    ground that its office serves, and every whole area of ties is shown.
+
+## Other rules
+- The service area includes its edges, and has to have both width and height.
+- Rows for the same population point are added together. A point with no people is ignored.
+- Of several points that are equally badly served, the first populated one in the file is reported.
+- Office names are unique, not blank, and free of control characters. Spaces around them are dropped.
+- Offices may share a site, and the first listed then serves everyone there.
+- The only office can't be closed.
+- Someone whose office closes counts as reassigned even if another is just as near.
+- Extra travel is one way, is summed over people, and is negative for an opening. Averages are
+  rounded to two places, with a half away from zero.
+- Column names may be in any order or case, and other columns are ignored.
+- A polygon includes its border, though a point on the border belongs to the first office listed.
+- An area of ties may come in several pieces, as when offices share a site.
+- In CSV output, a name that a spreadsheet would run as a formula gets a leading apostrophe.
+- On the map, an office outside the area is marked at the nearest point of the edge.

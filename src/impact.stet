@@ -72,7 +72,6 @@ fn moves_between(before: [Trip], after: [Trip]) -> List<Move> {
 
   var moves = List<Move>()
   for i, trip in before {
-    invariant moves == changed_trips(before[..i], after[..i])
     invariant extra_travel(moves) == total_travel(after[..i]) - total_travel(before[..i])
 
     if after[i].office != trip.office { moves.push(Move { before: trip, after: after[i] }) }

@@ -158,35 +158,46 @@ fn served(sites: [Site], name: Str, homes: [Home]) -> Int {
   homes.filter(home => chosen(sites, home).name == name).sum(home => home.people)
 }
 
-fn extra(before: [Site], after: [Site], homes: [Home]) -> Int {
-  homes.sum(home => {
-    home.people * (blocks(chosen(after, home), home) - blocks(chosen(before, home), home))
-  })
+fn trip(sites: [Site], home: Home) -> Int { blocks(chosen(sites, home), home) }
+
+fn headcount(homes: [Home]) -> Int { homes.sum(home => home.people) }
+
+fn travel(sites: [Site], homes: [Home]) -> Int {
+  homes.sum(home => home.people * trip(sites, home))
 }
 
 type Change = close(u8) | open(Small, Small)
+type Rows = List<(Small, Small, u8)>
 
-// A small world with one proposal: its command-line option, and the offices that it would leave.
-data World { sites: List<Site>, homes: List<Home>, option: Text, after: List<Site> }
+// A small world with one proposal, and the offices that it would leave.
+data World {
+  sites: List<Site>,
+  rows: Rows,  // These are as in the file, where a point may be empty or repeated.
+  homes: List<Home>,
+  option: Text,
+  title: Text,
+  after: List<Site>,
+}
 
-fn World.new(positions: [(Small, Small)], counts: [(Small, Small, u8)], change: Change) -> World {
+fn World.new(positions: [(Small, Small)], rows: Rows, change: Change) -> World {
   sites =
     List.filled_by(positions.size, i => Site { name: "O{i}", x: positions[i].0, y: positions[i].1 })
   var people = Map<(Small, Small), Int>()
-  for (x, y, count) in counts {
+  for (x, y, count) in rows {
     if count > 0 { people.get_or_insert((x, y), 0) += count }
   }
 
   homes = people.map((at, count) => Home { x: at.0, y: at.1, people: count })
-  (option, after) = match change {
+  (option, title, after) = match change {
     :close(choice) => {
       name = sites[Int(choice) % sites.size].name
-      ("--close {name}", sites.filter(site => site.name != name))
+      ("--close {name}", "Close {name}", sites.filter(site => site.name != name))
     }
-    :open(x, y) => ("--open New,{x},{y}", sites + [Site { name: "New", x, y }])
+    :open(x, y) =>
+      ("--open New,{x},{y}", "Open New at ({x}, {y})", sites + [Site { name: "New", x, y }])
   }
 
-  World { sites, homes, option, after }
+  World { sites, rows, homes, option, title, after }
 }
 
 fn World.run(self, command: Str) -> Text {
@@ -194,63 +205,113 @@ fn World.run(self, command: Str) -> Text {
     "offices",
     "name,x,y\n" + @sites.map(site => "{site.name},{site.x},{site.y}\n").join(""),
   )
-  write_file(
-    "people",
-    "x,y,people\n" + @homes.map(home => "{home.x},{home.y},{home.people}\n").join(""),
-  )
+  write_file("people", "x,y,people\n" + @rows.map(((x, y, count)) => "{x},{y},{count}\n").join(""))
   outcome = run_command("{command} offices people --area -4,-4,4,4 {@option}")
   expect outcome.exit_code == 0
   outcome.stdout
 }
 
-type Positions = List<(Small, Small)> where it.size >= 2
+fn crowd(count: Int) -> Text {
+  if count == 0 { "nobody" } else if count == 1 { "1 person" } else { "{count} people" }
+}
 
-test "the report's figures match the model" (
-  positions: Positions,
-  counts: List<(Small, Small, u8)>,
-  change: Change,
-) with scenarios {
-  world = World(positions, counts, change)
-  World { sites, homes, after, .. } = world
-  with_tool(() => {
-    // Drop the padding and the commas.
-    text = world.run("report").replace(",", "")
-    lines = text.lines().map(line => line.words().list().join(" "))
+fn mean(total: Int, count: Int) -> Text {
+  if count == 0 { return "-" }
+  hundredths = (200 * total.abs() + count) / (2 * count)
+  "{if total < 0 { "-" } else { "" }}{hundredths / 100}.{(hundredths % 100).zero_pad(2)}"
+}
 
-    for site in sites {
-      row = "{site.name} ({site.x} {site.y}) {served(sites, site.name, homes)} "
-      expect lines.any(line => line.starts_with(row))
-    }
+fn worst_served_line(sites: [Site], homes: [Home]) -> Text {
+  worst = homes.first_where(home => homes.all(other => trip(sites, other) <= trip(sites, home)))
+    else return "Worst served: nobody lives in the area"
+  "Worst served: {crowd(worst.people)} at ({worst.x}, {worst.y}), "
+    + "{trip(sites, worst)} from {chosen(sites, worst).name}"
+}
 
-    expect lines.any(line => line.starts_with("Total {homes.sum(home => home.people)} "))
+fn World.lines_for_today(self) -> List<Text> {
+  World { sites, homes, .. } = self
+  var lines: List<Text> = [
+    "Today",
+    worst_served_line(sites, homes),
+    "",
+    "Office Position People Average trip",
+  ]
+  for site in sites {
+    own = homes.filter(home => chosen(sites, home) == site)
+    average = mean(travel(sites, own), headcount(own))
+    lines.push("{site.name} ({site.x}, {site.y}) {headcount(own)} {average}")
+  }
 
-    moved = homes.filter(home => chosen(sites, home) != chosen(after, home))
-    if not moved.is_empty() {
-      expect text.contains("Reassigned: {moved.sum(home => home.people)} p")
-      expect text.contains("Extra travel: {extra(sites, after, homes)} in all")
-    }
+  lines + ["Total {headcount(homes)} {mean(travel(sites, homes), headcount(homes))}"]
+}
 
-    for site in sites.filter(site => after.has(site)) {
-      own = moved.filter(home => chosen(sites, home) == site or chosen(after, home) == site)
-      row = "{site.name} {own.sum(home => home.people)} {extra(sites, after, own)} "
+fn World.lines_for_proposal(self) -> List<Text> {
+  World { sites, homes, after, .. } = self
+  moved = homes.filter(home => chosen(sites, home) != chosen(after, home))
+  if moved.is_empty() {
+    return [@title, "Reassigned: nobody", worst_served_line(after, homes)]
+  }
+
+  extra = travel(after, homes) - travel(sites, homes)
+  extras = moved.map(home => trip(after, home) - trip(sites, home)).sorted()
+  farther = homes.filter(home => trip(after, home) > trip(sites, home))
+  heading = if after.size < sites.size { "To" } else { "From" }
+  var lines: List<Text> = [
+    @title,
+    "Reassigned: {crowd(headcount(moved))}",
+    "Traveling farther: {crowd(headcount(farther))}",
+    "Extra travel: {extra} in all, {mean(extra, headcount(moved))} on average, "
+      + "{extras[0]} to {extras[extras.size - 1]} each",
+    worst_served_line(after, homes),
+    "",
+    "{heading} People Extra travel Serves today Would serve",
+  ]
+
+  for site in sites.filter(site => after.has(site)) {
+    own = moved.filter(home => chosen(sites, home) == site or chosen(after, home) == site)
+    if own.is_empty() { continue }
+    lines.push(
+      "{site.name} {headcount(own)} {travel(after, own) - travel(sites, own)} "
         + "{served(sites, site.name, homes)} {served(after, site.name, homes)}"
-      expect lines.has(row) == not own.is_empty()
-    }
-
-    worst = homes.min_by(home => -blocks(chosen(after, home), home)) else return
-    office = chosen(after, worst)
-    expect (lines.last_where(line => line.starts_with("Worst")) else "").ends_with(
-      " at ({worst.x} {worst.y}) {blocks(office, worst)} from {office.name}"
     )
+  }
+
+  lines
+}
+
+// Drops the padding and the commas, which the example above checks.
+fn plain(lines: [Text]) -> List<Text> {
+  lines.map(line => line.replace(",", "").words().list().join(" "))
+}
+
+fn World.expect_report(self) {
+  with_tool(() => {
+    expect plain(@run("report").lines().map(line => copy line))
+      == plain(@lines_for_today() + [""] + @lines_for_proposal())
   })
 }
 
-test "the list of moves matches the model" (
-  positions: Positions,
-  counts: List<(Small, Small, u8)>,
-  change: Change,
-) with scenarios {
-  world = World(positions, counts, change)
+type Positions = List<(Small, Small)> where it.size >= 2
+
+test "every line of the report matches the model" (positions: Positions, rows: Rows, change: Change)
+    with scenarios {
+  World(positions, rows, change).expect_report()
+}
+
+test "a trip that grows by 1 is farther, and one that stays as long isn't" with scenarios {
+  world = World([(0, 0), (3, 0), (-2, 0)], [(1, 0, 10), (-1, 0, 200), (0, 0, 3)], :close(0))
+  expect world.lines_for_proposal()[1..4] == [
+    "Reassigned: 213 people",
+    "Traveling farther: 13 people",
+    "Extra travel: 16 in all, 0.08 on average, 0 to 2 each",
+  ]
+
+  world.expect_report()
+}
+
+test "the list of moves matches the model" (positions: Positions, rows: Rows, change: Change)
+    with scenarios {
+  world = World(positions, rows, change)
   var expected = List<Text>()
   for home in world.homes {
     (from, to) = (chosen(world.sites, home), chosen(world.after, home))
@@ -262,7 +323,7 @@ test "the list of moves matches the model" (
   }
 
   with_tool(() => {
-    rows = csv.rows(world.run("moves"), ',')
-    expect rows[1..].map(cells => cells[1..].join(",")) == expected
+    listed = csv.rows(world.run("moves"), ',')
+    expect listed[1..].map(cells => cells[1..].join(",")) == expected
   })
 }

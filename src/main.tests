@@ -1,7 +1,10 @@
 // These tests run the real main on a simulated machine.
 import csv
 import server/scenarios { CommandResult, run_command, start_command, write_file }
-import ./fixtures { Small }
+import ./fixtures { Small, network_at }
+import ./grid { Coordinate }
+import ./regions { Region }
+import ./shapes { Corner }
 
 const offices = "name,x,y\nWest,0,0\nMid,10,0\nEast,20,0\n"
 const population = "x,y,people\n1,0,10\n5,0,20\n9,0,3000\n14,0,40\n20,7,1\n"
@@ -200,19 +203,26 @@ fn World.new(positions: [(Small, Small)], rows: Rows, change: Change) -> World {
   World { sites, rows, homes, option, title, after }
 }
 
+// The area isn't square or centered, so that swapping x and y would show.
+const world_area = Area { west: -4, south: -5, east: 6, north: 4 }
+
 fn World.run(self, command: Str) -> Text {
   write_file(
     "offices",
     "name,x,y\n" + @sites.map(site => "{site.name},{site.x},{site.y}\n").join(""),
   )
   write_file("people", "x,y,people\n" + @rows.map(((x, y, count)) => "{x},{y},{count}\n").join(""))
-  outcome = run_command("{command} offices people --area -4,-4,4,4 {@option}")
+  outcome = run_command("{command} --area {world_area} {@option}")
   expect outcome.exit_code == 0
   outcome.stdout
 }
 
 fn crowd(count: Int) -> Text {
-  if count == 0 { "nobody" } else if count == 1 { "1 person" } else { "{count} people" }
+  match count {
+    0 => "nobody"
+    1 => "1 person"
+    else => "{count.with_commas()} people"
+  }
 }
 
 fn mean(total: Int, count: Int) -> Text {
@@ -221,9 +231,12 @@ fn mean(total: Int, count: Int) -> Text {
   "{if total < 0 { "-" } else { "" }}{hundredths / 100}.{(hundredths % 100).zero_pad(2)}"
 }
 
+fn worst_home(sites: [Site], homes: [Home]) -> Home? {
+  homes.first_where(home => homes.all(other => trip(sites, other) <= trip(sites, home)))
+}
+
 fn worst_served_line(sites: [Site], homes: [Home]) -> Text {
-  worst = homes.first_where(home => homes.all(other => trip(sites, other) <= trip(sites, home)))
-    else return "Worst served: nobody lives in the area"
+  worst = worst_home(sites, homes) else return "Worst served: nobody lives in the area"
   "Worst served: {crowd(worst.people)} at ({worst.x}, {worst.y}), "
     + "{trip(sites, worst)} from {chosen(sites, worst).name}"
 }
@@ -286,7 +299,7 @@ fn plain(lines: [Text]) -> List<Text> {
 
 fn World.expect_report(self) {
   with_tool(() => {
-    expect plain(@run("report").lines().map(line => copy line))
+    expect plain(@run("report offices people").lines().map(line => copy line))
       == plain(@lines_for_today() + [""] + @lines_for_proposal())
   })
 }
@@ -323,7 +336,173 @@ test "the list of moves matches the model" (positions: Positions, rows: Rows, ch
   }
 
   with_tool(() => {
-    listed = csv.rows(world.run("moves"), ',')
+    listed = csv.rows(world.run("moves offices people"), ',')
     expect listed[1..].map(cells => cells[1..].join(",")) == expected
   })
+}
+
+// The regions that these offices would have by themselves, with no proposal in sight.
+fn regions_of(sites: [Site]) -> List<Region> {
+  regions.regions(
+    network_at(sites.map(site => (Coordinate(site.x), Coordinate(site.y)))),
+    world_area,
+  )
+}
+
+fn names(sites: [Site], listed: [Size]) -> Text { listed.map(i => sites[i].name).join("; ") }
+
+fn in_units(corners: [Corner]) -> Text {
+  corners.map(corner => "{F64(corner.x) / 2.0} {F64(corner.y) / 2.0}").join(", ")
+}
+
+fn area_and_wkt(polygon: shapes.Polygon?) -> Text {
+  shape = polygon else return "0|POLYGON EMPTY"
+  area = F64(Int(shape.eighths())) / 8.0
+  "{area}|POLYGON (({in_units(shape.corners)}, {in_units(shape.corners[..1])}))"
+}
+
+fn World.expect_regions(self) {
+  var expected = List<Text>()
+  for region in regions_of(@after) {
+    name = @after[region.office].name
+    expected.push("region|{name}||{area_and_wkt(region.outline)}")
+    for tie in region.ties {
+      expected.push("tie|{name}|{names(@after, tie.others)}|{area_and_wkt(tie.outline)}")
+    }
+
+    for spur in region.spurs {
+      (kind, ends) = if spur.from == spur.to {
+        ("POINT", in_units([spur.from]))
+      } else {
+        ("LINESTRING", in_units([spur.from, spur.to]))
+      }
+
+      expected.push("spur|{name}||0|{kind} ({ends})")
+    }
+  }
+
+  with_tool(() => {
+    expect csv.rows(@run("regions offices"), ',')[1..].map(cells => cells.join("|")) == expected
+  })
+}
+
+test "regions lists those of the offices that a proposal would leave" (
+  positions: Positions,
+  change: Change,
+) with scenarios {
+  World(positions, [], change).expect_regions()
+}
+
+test "regions lists a tie of three offices, and an office that serves one point" with scenarios {
+  World([(0, 2), (1, 1)], [], :open(2, 0)).expect_regions()
+  with_tool(() => {
+    write_file("offices", "name,x,y\nA,-1,0\nB,1,0\n")
+    expect csv.rows(run_command("regions offices --area 0,0,2,2 --open C,0,1").stdout, ',')
+        .map(row => row.join("|"))
+      == [
+        "kind|office|tied_with|area|wkt",
+        "region|A||0|POLYGON EMPTY",
+        "spur|A||0|POINT (0 0)",
+        "region|B||2.5|POLYGON ((0 0, 2 0, 2 2, 1 2, 1 1, 0 0))",
+        "tie|B|C|1|POLYGON ((1 1, 2 1, 2 2, 1 2, 1 1))",
+        "region|C||1.5|POLYGON ((0 0, 1 1, 1 2, 0 2, 0 0))",
+      ]
+  })
+}
+
+fn attribute(tag: Str, name: Str) -> Text {
+  rest = tag.cut_text(" {name}='").1 else panic("the tag has that attribute")
+  rest.cut('\'').0
+}
+
+// Each shape and each piece of text on a map, in order, as far as the legend.
+fn marks(svg: Str) -> List<Text> {
+  drawing = svg.cut_text("<g transform='translate(49 ").0.replace("\"", "'")
+  var found = List<Text>()
+  for tag in drawing.split('<') {
+    if tag.starts_with("polygon") {
+      kind = if tag.contains("#hatch") {
+        "tie"
+      } else if tag.contains("dash") {
+        "former"
+      } else {
+        "region"
+      }
+
+      found.push("{kind} {attribute(tag, "points")}")
+    } else if tag.starts_with("line") and attribute(tag, "stroke-width") == "4" {
+      found.push(
+        "spur {attribute(tag, "x1")},{attribute(tag, "y1")} {attribute(tag, "x2")},{attribute(tag, "y2")}"
+      )
+    } else if tag.starts_with("circle") {
+      found.push("circle {attribute(tag, "cx")},{attribute(tag, "cy")} {attribute(tag, "fill")}")
+    } else if tag.starts_with("g transform") {
+      found.push("office {attribute(tag, "transform")}")
+    } else if tag.starts_with("title") or tag.starts_with("text") {
+      found.push(tag.cut('>').1 else "")
+    }
+  }
+
+  found
+}
+
+// One unit is 96 pixels, and the north-west corner is at (40, 90).
+fn in_pixels(corners: [Corner]) -> Text {
+  corners.map(corner => "{40 + 48 * (corner.x + 8)},{90 + 48 * (8 - corner.y)}").join(" ")
+}
+
+fn pixel(x: Int, y: Int) -> Text { in_pixels([Corner { x: 2 * x, y: 2 * y }]) }
+
+fn World.marks_for_ground(self) -> List<Text> {
+  var ground = List<Text>(), spurs = List<Text>()
+  for region in regions_of(@after) {
+    name = @after[region.office].name
+    if region.outline is some(outline) { ground += ["region {in_pixels(outline.corners)}", name] }
+    for tie in region.ties {
+      ground.push("tie {in_pixels(tie.outline.corners)}")
+      ground.push("{name}, tied with {names(@after, tie.others)}")
+    }
+
+    for spur in region.spurs { spurs += [name, "spur {in_pixels([spur.from, spur.to])}"] }
+  }
+
+  closed = regions_of(@sites).filter(region => not @after.has(@sites[region.office]))
+  former = closed.filter_map(region => region.outline)
+  ground + spurs + former.map(outline => "former {in_pixels(outline.corners)}")
+}
+
+fn World.marks_for_people(self) -> List<Text> {
+  World { sites, homes, after, .. } = self
+  var dots = List<Text>()
+  for home in homes {
+    (office, length) = (chosen(after, home), trip(after, home))
+    color = match (length - trip(sites, home)).sign() {
+      1 => "#d1352b"
+      -1 => "#1568c4"
+      else => if office == chosen(sites, home) { "#5b6570" } else { "#9a6a00" }
+    }
+
+    dots.push("circle {pixel(home.x, home.y)} {color}")
+    dots.push("{crowd(home.people)} at ({home.x}, {home.y}), {length} from {office.name}")
+  }
+
+  if worst_home(after, homes) is some(worst) { dots.push("circle {pixel(worst.x, worst.y)} none") }
+  dots
+}
+
+test "the map shows the regions, people and offices as a proposal would leave them" (
+  positions: Positions,
+  rows: Rows,
+  change: Change,
+) with scenarios {
+  world = World(positions, rows, change)
+  var expected = [world.title, worst_served_line(world.after, world.homes)]
+    + world.marks_for_ground()
+    + world.marks_for_people()
+  for site in world.sites + world.after.filter(site => not world.sites.has(site)) {
+    expected.push("office translate({pixel(site.x, site.y).replace(",", " ")})")
+    expected.push(if world.after.has(site) { site.name } else { "{site.name} (closed)" })
+  }
+
+  with_tool(() => { expect marks(world.run("map offices people")) == expected })
 }

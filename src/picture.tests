@@ -26,6 +26,8 @@ test "a closure's map shows the former region, and who travels farther" {
   expect svg.contains(
     former_outline("40,570 1000,570 1000,474 328,474 136,282 136,90 40,90").text()
   )
+  expect svg.contains("points='40,570 1000,570 1000,90 40,90'><title>3,3</title>")
+  expect not svg.contains("<title>1,1")
   expect svg.contains("1,1 (closed)")
   expect svg.contains(dot(40, 570, 13.0, :farther))
   expect svg.contains(dot(904, 570, 6.5, :as_far))

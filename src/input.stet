@@ -1,13 +1,12 @@
 // Reads the CSV files of offices and of population, and the proposals.
 import csv
-import ./coverage { People, Place, max_people }
+import ./census { Census, Count, Entry }
+import ./coverage { Place, max_people }
 import ./grid { Area, Coordinate, Point, read_coordinate }
 import ./impact { Proposal }
 import ./network { Network, Office }
 
 pub data BadInput { message: Text }
-
-type Count = Int where 0 <= it <= max_people
 
 data OfficeRow { name: Text, x: Coordinate, y: Coordinate }
 data PopulationRow { x: Coordinate, y: Coordinate, people: Count }
@@ -62,16 +61,18 @@ pub fn read_offices(text: Str) -> Network {
 
 // Returns the populated points, in the order that they first appear. Rows for one point are added.
 pub fn read_population(text: Str, area: Area) -> List<Place> {
-  var counts = Map<Point, People>()
+  var census = Census(area)
   each_row<PopulationRow>(text, (row, line) => {
     at = Point { x: row.x, y: row.y }
-    if not area.has(at) { fail bad_line(line, "{at} is outside the service area") }
-    if row.people == 0 { return }
-    counts[at] = People.of(row.people + (counts.get(at) else 0))
-      else fail bad_line(line, "{at} has more than {max_people.with_commas()} people")
+    census.add(Entry { at, people: row.people }) catch refusal {
+      fail bad_line(line, match refusal {
+        :outside_area => "{at} is outside the service area"
+        :too_many_people => "{at} has more than {max_people.with_commas()} people"
+      })
+    }
   })
 
-  counts.map((at, people) => Place { at, people })
+  census.places()
 }
 
 pub fn read_closure(name: Str, today: Network) -> Proposal {

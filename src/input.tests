@@ -1,4 +1,5 @@
 import tasks
+import ./coverage { People }
 import ./fixtures { places_at }
 
 const area = Area { west: -5, south: 0, east: 5, north: 9 }
@@ -36,7 +37,41 @@ test "rows for one point are added, empty points are dropped, and the edge is in
     == places_at([(5, 9, 7), (-5, 0, 1)])
 }
 
+// With so few points, rows often repeat one.
+type Near = Int where 0 <= it <= 2
+
+test "everyone in the file is counted once, or the file is refused" (
+  rows: List<(Near, Near, Count)>,
+) {
+  var points = List<(Near, Near)>()
+  for (x, y, people) in rows {
+    if people > 0 { points.push_unique((x, y)) }
+  }
+
+  totals = points.map(point => rows.filter(row => (row.0, row.1) == point).sum(row => Int(row.2)))
+  text = "people,y,x\n" + rows.map(((x, y, people)) => "{people},{y},{x}\n").join("")
+  if totals.any(total => total > 10_000_000_000) {
+    expect read_population(text, area) fails BadInput { .. }
+  } else {
+    expect read_population(text, area) == List.filled_by(points.size, i => Place {
+      at: Point { x: points[i].0, y: points[i].1 },
+      people: People(totals[i]),
+    })
+  }
+}
+
+test "identical rows, and rows after a blank line or with no line ending, all count" {
+  expect read_population(
+    "\u{feff}x,y,people\r\n1,1,0\r\n2,2,5\r\n2,2,5\r\n\r\n2,2,0\n1,1,1\n2,2,5",
+    area,
+  ) == places_at([(2, 2, 15), (1, 1, 1)])
+  expect read_population("x,y,people\n0,0,9999999999\n0,0,1", area)
+    == places_at([(0, 0, 10_000_000_000)])
+}
+
 test "a bad population is refused" {
+  expect population_problem("{each("-6,0", "6,0", "0,-1", "0,10")},0")
+    .ends_with("is outside the service area, on line 2")
   expect population_problem("0,0,1\n6,0,1") == "(6, 0) is outside the service area, on line 3"
   expect population_problem("0,0,10000000000\n0,0,1")
     == "(0, 0) has more than 10,000,000,000 people, on line 3"

@@ -136,37 +136,45 @@ fn expect_ties(region: Region, nearest: Map<List<Size>, List<Probe>>) {
 
 fn is_on(side: (Probe, Probe), probe: Probe) -> Bool {
   (a, b) = side
-  (b.x - a.x) * (probe.y - a.y) == (b.y - a.y) * (probe.x - a.x)
+  i128(b.x - a.x) * (probe.y - a.y) == i128(b.y - a.y) * (probe.x - a.x)
     and min(a.x, b.x) <= probe.x <= max(a.x, b.x)
     and min(a.y, b.y) <= probe.y <= max(a.y, b.y)
 }
 
-// Every point of the quarter-unit grid, even on a border, is drawn as part of its office's region.
-// Between its ends, a spur has only points that its office serves and that the outline leaves out.
-fn expect_borders(region: Region, network: Network, area: Area) {
+// Each point, even on a border, is drawn as part of its office's region. Between its ends, a spur
+// has only points that its office serves and that the outline leaves out.
+fn expect_borders(region: Region, network: Network, points: [Probe]) {
   edges = region.outline.map(sides) else []
   spurs = region.spurs.map(spur => (probe_at(spur.from), probe_at(spur.to)))
-  for x in 8 * area.west..=8 * area.east by 2 {
-    for y in 8 * area.south..=8 * area.north by 2 {
-      probe = Probe { x, y }
-      is_served = nearest_offices(network, probe)[0] == region.office
-      is_in_outline = encloses(edges, probe) or edges.any(edge => is_on(edge, probe))
-      if is_served {
-        expect is_in_outline or spurs.any(spur => is_on(spur, probe))
-      }
+  for probe in points {
+    is_served = nearest_offices(network, probe)[0] == region.office
+    is_in_outline = encloses(edges, probe) or edges.any(edge => is_on(edge, probe))
+    if is_served {
+      expect is_in_outline or spurs.any(spur => is_on(spur, probe))
+    }
 
-      for (from, to) in spurs {
-        if is_on((from, to), probe) and (from == to or (probe != from and probe != to)) {
-          expect is_served and not is_in_outline
-        }
+    for (from, to) in spurs {
+      if is_on((from, to), probe) and (from == to or (probe != from and probe != to)) {
+        expect is_served and not is_in_outline
       }
     }
   }
 }
 
+// Every point of the quarter-unit grid.
+fn grid_points(area: Area) -> List<Probe> {
+  var all = List<Probe>()
+  for x in 8 * area.west..=8 * area.east by 2 {
+    for y in 8 * area.south..=8 * area.north by 2 { all.push(Probe { x, y }) }
+  }
+
+  all
+}
+
 fn expect_exact(network: Network, area: Area) {
   all = regions(network, area)
   nearest = probes(area).group_by(probe => nearest_offices(network, probe))
+  points = grid_points(area)
   expect all.size == network.offices.size - (if network.closed is none { 0 } else { 1 })
   for region in all {
     served = nearest.filter_map((offices, inside) => if offices[0] == region.office {
@@ -177,7 +185,7 @@ fn expect_exact(network: Network, area: Area) {
 
     expect_shape(region.outline, served.flat_map(inside => inside))
     expect_ties(region, nearest)
-    expect_borders(region, network, area)
+    expect_borders(region, network, points)
   }
 }
 
@@ -221,4 +229,137 @@ test "regions fill the largest area" (first: Point, others: List<Point>) {
   network = network_at(([first] + others).map(at => (at.x, at.y)))
   all = regions(network, Area { west: -limit, south: -limit, east: limit, north: limit })
   expect all.sum(region => region.outline?.eighths() else 0) == 32 * i128(limit) * limit
+}
+
+// The corners of every shape, and the middle of every side.
+fn landmarks(all: [Region]) -> List<Probe> {
+  var lines = List<(Probe, Probe)>()
+  for region in all {
+    lines += region.outline.map(sides) else []
+    lines += region.ties.flat_map(tie => sides(tie.outline))
+    lines += region.spurs.map(spur => (probe_at(spur.from), probe_at(spur.to)))
+  }
+
+  Set.of(lines.flat_map(((a, b)) => [a, b, Probe { x: (a.x + b.x) / 2, y: (a.y + b.y) / 2 }]))
+    .keys()
+}
+
+// A large area can't be probed all over, so this probes the unit square at each landmark, where a
+// border that's out by half a unit would show, and at each of the other points.
+fn expect_exact_at_landmarks(network: Network, area: Area, others: [Point]) {
+  all = regions(network, area)
+  marks = landmarks(all)
+  expect marks.all(mark => {
+    8 * area.west <= mark.x <= 8 * area.east and 8 * area.south <= mark.y <= 8 * area.north
+  })
+
+  corners = marks.map(mark => (mark.x.floor_div(8), mark.y.floor_div(8)))
+    + others.map(at => (Int(at.x), Int(at.y)))
+  squares = Set.of(corners).map(((x, y)) => Area {
+    west: (x - 1).clamp(area.west, area.east - 1),
+    south: (y - 1).clamp(area.south, area.north - 1),
+    east: (x + 1).clamp(area.west + 1, area.east),
+    north: (y + 1).clamp(area.south + 1, area.north),
+  })
+
+  nearest = squares.flat_map(probes).group_by(probe => nearest_offices(network, probe))
+  points = squares.flat_map(grid_points)
+  for region in all {
+    edges = region.outline.map(sides) else []
+    pieces = region.ties.map(tie => (tie.others, sides(tie.outline)))
+    for offices, inside in nearest {
+      is_served = offices[0] == region.office
+      tied: List<List<Size>> = if is_served and offices.size > 1 { [offices[1..]] } else { [] }
+      for probe in inside {
+        expect encloses(edges, probe) == is_served
+        expect pieces.filter(piece => encloses(piece.1, probe)).map(piece => piece.0) == tied
+      }
+    }
+
+    expect_borders(region, network, points)
+  }
+
+  expect all.sum(region => region.outline?.eighths() else 0)
+    == 8 * i128(area.east - area.west) * (area.north - area.south)
+}
+
+// On a coarse grid that spans the whole range, or a unit off it, so that offices far apart often
+// tie or only just fail to.
+fn far_coordinate(edit rng: random.Rng) -> Coordinate {
+  nudge = [-1, 0, 0, 0, 1][rng.below(5)]
+  ((rng.below(9) - 4) * (max_coordinate / 4) + nudge).clamp(-max_coordinate, max_coordinate)
+}
+
+test "far-flung layouts that nearly tie are exact at every corner and side" (seed: u64) {
+  var rng = random.new(seed)
+  positions =
+    List.filled_by(2 + rng.below(6), _ => (far_coordinate(edit rng), far_coordinate(edit rng)))
+  area = Area {
+    west: -max_coordinate,
+    south: -750_000_001,
+    east: 500_000_000,
+    north: max_coordinate,
+  }
+
+  expect_exact_at_landmarks(network_at(positions), area, [])
+}
+
+type FewPoints = List<Point> where 1 <= it.size <= 6
+
+test "any layout in any area is exact at every corner and side" (
+  sites: FewPoints,
+  area: Area,
+  others: FewPoints,
+) {
+  expect_exact_at_landmarks(network_at(sites.map(at => (at.x, at.y))), area, others)
+}
+
+type Scale = Int where 1 <= it <= 100_000_000
+type Shift = Int where -500_000_000 <= it <= 500_000_000
+
+// Every shape's corners, with the offices that it's for, after `place` has moved them.
+fn corner_lists(all: [Region], place: fn(Corner) -> Corner) -> List<(Text, List<Corner>)> {
+  var lists = List<(Text, List<Corner>)>()
+  for region in all {
+    lists.push(("region {region.office}", region.outline?.corners.map(place) else []))
+    for tie in region.ties {
+      lists.push(("tie {tie.others}", tie.outline.corners.map(place)))
+    }
+
+    for spur in region.spurs { lists.push(("spur", [place(spur.from), place(spur.to)])) }
+  }
+
+  lists
+}
+
+// The small layouts are probed all over, and this carries that to the largest coordinates.
+test "enlarging and moving a layout does just that to its regions, ties and spurs" (
+  positions: Positions,
+  scale: Scale,
+  east: Shift,
+  north: Shift,
+) {
+  small = regions(network_at(positions.map(((x, y)) => (Coordinate(x), Coordinate(y)))), Area {
+    west: -3,
+    south: -4,
+    east: 5,
+    north: 3,
+  })
+
+  large = regions(
+    network_at(
+      positions.map(((x, y)) => (Coordinate(scale * x + east), Coordinate(scale * y + north)))
+    ),
+    Area {
+      west: east - 3 * scale,
+      south: north - 4 * scale,
+      east: east + 5 * scale,
+      north: north + 3 * scale,
+    },
+  )
+
+  expect corner_lists(large, corner => corner) == corner_lists(small, corner => Corner {
+    x: scale * corner.x + 2 * east,
+    y: scale * corner.y + 2 * north,
+  })
 }

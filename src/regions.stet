@@ -4,7 +4,7 @@
 // staircases around the office, or around the nearest point of the area if the office is outside.
 import ./grid { Area, Point, distance }
 import ./network { Network }
-import ./quadrant { Rival, Spot, Window, reach, staircase, tied_windows }
+import ./quadrant { Rival, Spot, Window, are_takers, center, reach, staircase, tied_windows }
 import ./shapes { Corner, Polygon }
 
 pub data Region {
@@ -75,18 +75,19 @@ fn Frame.rival(self, network: Network, office: Size, other: Size) -> Rival {
   Rival { office: other, is_earlier: other < office, lead, ahead: @ahead(site) }
 }
 
-const center = Spot { u: 0, v: 0 }
-
 // What an office holds of one quadrant.
-data Quarter {
+type Quarter {
   frame: Frame,
   reach: Spot,
   stairs: List<Spot>,
   takers: List<Rival>,  // These take some of the ground within reach.
   losers: List<Rival>,  // These tie over an area, and are listed later.
 }
+  claim @reach.u >= 0 and @reach.v >= 0 and are_takers(@takers)
 
 fn Quarter.new(network: Network, office: Size, frame: Frame, area: Area) -> Quarter {
+  proved require network.serves(office, frame.origin)
+
   var rivals = List<Rival>()
   for other in 0..network.offices.size {
     if other != office and network.is_open(other) {

@@ -4,8 +4,10 @@
 // staircases around the office, or around the nearest point of the area if the office is outside.
 import ./grid { Area, Point, distance }
 import ./network { Network }
-import ./quadrant { Rival, Spot, Window, are_takers, center, reach, staircase, tied_windows }
-import ./shapes { Corner, Polygon }
+import ./quadrant { Mark, Rival, Spot, Window, are_takers, center, reach, staircase, tied_windows }
+import ./shapes { Corner, Polygon, Sample, corners_of, half_turns, is_ring }
+
+part proofs/regions
 
 pub data Region {
   office: Size,
@@ -21,10 +23,46 @@ pub data Spur { from: Corner, to: Corner }
 // A part of a region in which exactly these later offices are as near as the region's own.
 pub data Tie { others: List<Size>, outline: Polygon }
 
+// The claims measure each trip directly, in eighths of a unit.
+pub spec fn trip_from(site: Point, at: Sample) -> Int {
+  (8 * site.x - at.x).abs() + (8 * site.y - at.y).abs()
+}
+
+pub spec fn is_inside(area: Area, at: Sample) -> Bool {
+  8 * area.west <= at.x <= 8 * area.east and 8 * area.south <= at.y <= 8 * area.north
+}
+
+// The sample is in the area, and this is the first listed of the open offices nearest to it.
+pub spec fn is_served(network: Network, office: Int, area: Area, at: Sample) -> Bool {
+  is_inside(area, at) and network.is_open(office) and every other in 0..network.offices.size {
+    if network.is_open(other) {
+      trip = trip_from(network.offices[office].at, at)
+      other_trip = trip_from(network.offices[other].at, at)
+      if other < office { trip < other_trip } else { trip <= other_trip }
+    }
+  }
+}
+
+// The outline goes once around all the ground that the office serves, and around nothing else.
+pub spec fn Region.has_exact_outline(self, network: Network, area: Area) -> Bool {
+  is_ring(corners_of(@outline)) and every at: Sample {
+    if at.is_clear() {
+      half_turns(corners_of(@outline), at)
+        == if is_served(network, @office, area, at) { 2 } else { 0 }
+    }
+  }
+}
+
 // The regions of the open offices, in order.
 pub fn regions(network: Network, area: Area) -> List<Region> {
+  claim result.map(each => Int(each.office))
+    == range_list(0, network.offices.size).filter(office => network.is_open(office))
+  claim every each in result { each.has_exact_outline(network, area) }
+
   var all = List<Region>()
   for office in 0..network.offices.size {
+    invariant every each in all { each.has_exact_outline(network, area) }
+
     if network.is_open(office) { all.push(region(network, office, area)) }
   }
 
@@ -65,7 +103,10 @@ fn Frame.limit(self, area: Area) -> Spot {
 
 // Puts a staircase on the map, running counterclockwise.
 fn Frame.path(self, stairs: [Spot]) -> List<Corner> {
+  claim @traces(result, stairs)
+
   corners = stairs.map(spot => @corner(spot))
+  proof corners_trace_stairs(self, corners, stairs)
   if @direction.x == @direction.y { corners.reversed() } else { corners }
 }
 
@@ -86,10 +127,14 @@ type Quarter {
   claim @reach.u >= 0 and @reach.v >= 0 and are_takers(@takers)
 
 fn Quarter.new(network: Network, office: Size, frame: Frame, area: Area) -> Quarter {
-  proved require network.serves(office, frame.origin)
+  proved require network.serves(office, frame.origin),
+    frame.starts_nearest(network.offices[office].at, area)
+  claim result.frame == frame and result.is_exact(network, office, area)
 
   var rivals = List<Rival>()
   for other in 0..network.offices.size {
+    invariant frame.lists_rivals(rivals, network, office, other)
+
     if other != office and network.is_open(other) {
       rivals.push(frame.rival(network, office, other))
     }
@@ -97,12 +142,15 @@ fn Quarter.new(network: Network, office: Size, frame: Frame, area: Area) -> Quar
 
   far = reach(rivals, frame.limit(area))
   takers = rivals.filter(rival => rival.takes(far))
+  proof takers_bound_the_ground(frame, rivals, takers, far, network, office, area)
   stairs = staircase(takers, Window { near: center, far })
   Quarter { frame, reach: far, stairs, takers, losers: rivals.filter(rival => rival.loses_ties()) }
 }
 
 // This quarter's stretch of the region's outline, which goes through the origin if it has no area.
 fn Quarter.border(self) -> List<Corner> {
+  claim @frame.traces(result, if @stairs.is_empty() { [center] } else { @stairs })
+
   if @stairs.is_empty() { [@frame.corner(center)] } else { @frame.path(@stairs) }
 }
 
@@ -131,12 +179,24 @@ fn spur_between(a: Quarter, b: Quarter) -> Spur? {
 }
 
 pub fn region(network: Network, office: Size, area: Area) -> Region {
+  claim result.office == office and result.has_exact_outline(network, area)
+
   origin = area.closest_point(network.offices[office].at)
+  proof no_ground_without_the_origin(network, office, area, network.nearest(origin), origin)
   if network.nearest(origin) != office { return Region { office, outline: none } }
 
   quarters =
     Direction.all.map(direction => Quarter(network, office, Frame { origin, direction }, area))
-  outline = Polygon.of(quarters.flat_map(quarter => quarter.border()))
+  border = quarters.flat_map(quarter => quarter.border())
+  spec borders = [
+    quarters[0].border(),
+    quarters[1].border(),
+    quarters[2].border(),
+    quarters[3].border(),
+  ]
+  prove border == borders[0] + borders[1] + borders[2] + borders[3]
+  proof borders_make_the_outline(quarters, borders, origin, network, office, area)
+  outline = Polygon.of(border)
   var spurs = List<Spur>()
   for i, quarter in quarters {
     if spur_between(quarter, quarters[(i + 1) % quarters.size]) is some(spur) { spurs.push(spur) }

@@ -195,3 +195,17 @@ proof fn any_start_encloses_the_same(path: [Corner], start: Int) {
     }
   }
 }
+
+pub proof fn passings_in_reverse(path: [Corner], at: Sample) {
+  require has_sides(path)
+  claim passings(path.reversed(), at) == -passings(path, at)
+  decreases path.size
+
+  last = path.size - 1
+  if last > 0 {
+    passings_in_reverse(path[..last], at)
+    prove path.reversed() == [path[last]] + path[..last].reversed()
+    passings_of_join([path[last]], path[..last].reversed(), at)
+    passing_back(path[last - 1], path[last], at)
+  }
+}

@@ -53,11 +53,23 @@ pub spec fn Region.has_exact_outline(self, network: Network, area: Area) -> Bool
   }
 }
 
+pub spec fn Region.encloses(self, at: Sample) -> Bool { half_turns(corners_of(@outline), at) != 0 }
+
+// There's no gap and no overlap, and nothing outside the area is enclosed.
+pub spec fn covers_once(all: [Region], area: Area) -> Bool {
+  every at: Sample {
+    if at.is_clear() {
+      all.count(each => each.encloses(at)) == if is_inside(area, at) { 1 } else { 0 }
+    }
+  }
+}
+
 // The regions of the open offices, in order.
 pub fn regions(network: Network, area: Area) -> List<Region> {
   claim result.map(each => Int(each.office))
     == range_list(0, network.offices.size).filter(office => network.is_open(office))
   claim every each in result { each.has_exact_outline(network, area) }
+  claim covers_once(result, area)
 
   var all = List<Region>()
   for office in 0..network.offices.size {
@@ -66,6 +78,7 @@ pub fn regions(network: Network, area: Area) -> List<Region> {
     if network.is_open(office) { all.push(region(network, office, area)) }
   }
 
+  proof exact_regions_cover_once(all, network, area)
   all
 }
 

@@ -424,3 +424,72 @@ proof fn borders_make_the_outline(
   quarter_has_border(quarters[3], borders[3], network, office, area)
   sweeps_make_a_ring(borders[0], borders[1], borders[2], borders[3], Corner.of(origin))
 }
+
+// ## From the outlines to the whole area
+
+// The first listed of the nearest open offices among the first `count`, or -1 if none is open.
+spec fn nearest_among(network: Network, count: Int, at: Sample) -> Int {
+  require 0 <= count <= network.offices.size
+  claim result == -1 or (result < count and network.is_open(result))
+  claim every other in 0..count {
+    if network.is_open(other) {
+      result >= 0 and {
+        trip = trip_from(network.offices[result].at, at)
+        other_trip = trip_from(network.offices[other].at, at)
+        if other < result { trip < other_trip } else { trip <= other_trip }
+      }
+    }
+  }
+
+  if count == 0 { return -1 }
+  (best, last) = (nearest_among(network, count - 1, at), count - 1)
+  if not network.is_open(last) { return best }
+  if best < 0 or trip_from(network.offices[last].at, at) < trip_from(network.offices[best].at, at) {
+    last
+  } else {
+    best
+  }
+}
+
+proof fn one_office_serves(network: Network, area: Area, at: Sample) {
+  nearest = nearest_among(network, network.offices.size, at)
+  claim network.is_open(nearest)
+  claim every office in 0..network.offices.size {
+    is_served(network, office, area, at) == (is_inside(area, at) and office == nearest)
+  }
+
+  prove network.is_open(0) or network.is_open(1)
+}
+
+proof fn each_is_listed_once(network: Network, count: Int, office: Int) {
+  require count >= 0, network.is_open(office)
+  claim range_list(0, count).filter(other => network.is_open(other)).count(other => other == office)
+    == if office < count { 1 } else { 0 }
+  decreases count
+
+  if count > 0 { each_is_listed_once(network, count - 1, office) }
+}
+
+proof fn exact_regions_cover_once(all: [Region], network: Network, area: Area) {
+  offices = all.map(each => Int(each.office))
+
+  require offices == range_list(0, network.offices.size).filter(office => network.is_open(office))
+  require every each in all { each.has_exact_outline(network, area) }
+
+  claim covers_once(all, area)
+
+  prove every at: Sample {
+    if at.is_clear() {
+      all.count(each => each.encloses(at)) == if is_inside(area, at) { 1 } else { 0 }
+    }
+  } by {
+    nearest = nearest_among(network, network.offices.size, at)
+    one_office_serves(network, area, at)
+    each_is_listed_once(network, network.offices.size, nearest)
+    prove every each in all {
+      each.encloses(at) == (is_inside(area, at) and each.office == nearest)
+    }
+
+    prove all.count(each => each.office == nearest) == offices.count(other => other == nearest)
+  }
+}

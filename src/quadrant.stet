@@ -200,19 +200,55 @@ fn ceiling_after(left: Int, rivals: [Rival], far: Spot) -> Ceiling {
 // A window in which the same rivals tie with our office throughout.
 pub data TiedWindow { window: Window, rivals: List<Size> }
 
+pub spec fn are_losers(rivals: [Rival]) -> Bool {
+  every rival in rivals { rival.lead == rival.ahead.u + rival.ahead.v }
+}
+
+pub spec fn has_tie(mark: Mark, losers: [Rival]) -> Bool {
+  any rival in losers { rival.lead_at_mark(mark) == 0 }
+}
+
+pub spec fn ties_at(mark: Mark, office: Int, losers: [Rival]) -> Bool {
+  any rival in losers { rival.office == office and rival.lead_at_mark(mark) == 0 }
+}
+
+// The window is within `far`, and names just the rivals that tie anywhere in it.
+pub spec fn TiedWindow.is_right(self, losers: [Rival], far: Spot) -> Bool {
+  0 <= @window.near.u <= @window.far.u <= far.u
+    and 0 <= @window.near.v <= @window.far.v <= far.v
+    and every mark: Mark {
+      if mark.is_clear() and @window.has(mark) {
+        every office: Size { @rivals.has(office) == ties_at(mark, office, losers) }
+      }
+    }
+}
+
 // Cuts the quadrant, as far as `far`, wherever another of these rivals joins a tie.
 pub fn tied_windows(losers: [Rival], far: Spot) -> List<TiedWindow> {
-  proved require far.u >= 0, far.v >= 0
-  claim every tied in result { tied.window.near.u <= tied.window.far.u }
+  proved require far.u >= 0, far.v >= 0, are_losers(losers)
+  claim every tied in result { tied.is_right(losers, far) }
+
+  // Each tie is in one window.
+  claim every mark: Mark {
+    if mark.is_clear() {
+      result.count(tied => tied.window.has(mark))
+        == if (Window { near: center, far }).has(mark) and has_tie(mark, losers) { 1 } else { 0 }
+    }
+  }
 
   columns = cuts(losers.map(rival => rival.ahead.u), 0, far.u)
   rows = cuts(losers.map(rival => rival.ahead.v), 0, far.v)
   var windows = List<TiedWindow>()
   for i in 1..columns.size {
+    invariant cover_ties(windows, columns[i - 1], columns[i - 1], 0, losers, far)
+
     for j in 1..rows.size {
+      invariant cover_ties(windows, columns[i - 1], columns[i], rows[j - 1], losers, far)
+
       near = Spot { u: columns[i - 1], v: rows[j - 1] }
       rivals = losers.filter(rival => rival.lead_at(near) == 0).map(rival => rival.office)
       window = Window { near, far: Spot { u: columns[i], v: rows[j] } }
+      proof window_covers_its_ties(windows, TiedWindow { window, rivals }, losers, far)
       if not rivals.is_empty() { windows.push(TiedWindow { window, rivals }) }
     }
   }

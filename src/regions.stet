@@ -4,10 +4,13 @@
 // staircases around the office, or around the nearest point of the area if the office is outside.
 import ./grid { Area, Point, distance }
 import ./network { Network }
-import ./quadrant { Mark, Rival, Spot, Window, are_takers, center, reach, staircase, tied_windows }
+import ./quadrant {
+  Mark, Rival, Spot, TiedWindow, Window, are_losers, are_takers, center, reach, staircase,
+  tied_windows,
+}
 import ./shapes { Corner, Polygon, Sample, corners_of, half_turns, is_ring }
 
-part proofs/regions
+part proofs/regions, proofs/ties
 
 pub data Region {
   office: Size,
@@ -53,6 +56,41 @@ pub spec fn Region.has_exact_outline(self, network: Network, area: Area) -> Bool
   }
 }
 
+pub spec fn is_as_near(network: Network, other: Int, office: Int, at: Sample) -> Bool {
+  network.is_open(other)
+    and network.is_open(office)
+    and other != office
+    and trip_from(network.offices[other].at, at) == trip_from(network.offices[office].at, at)
+}
+
+pub spec fn is_tied(network: Network, office: Int, area: Area, at: Sample) -> Bool {
+  is_served(network, office, area, at)
+    and any other in 0..network.offices.size { is_as_near(network, other, office, at) }
+}
+
+pub spec fn Tie.encloses(self, at: Sample) -> Bool { half_turns(@outline.corners, at) != 0 }
+
+// The office serves all that the piece goes around, and just the offices that it names are as near.
+pub spec fn Tie.is_exact(self, network: Network, office: Int, area: Area) -> Bool {
+  is_ring(@outline.corners) and every at: Sample {
+    if at.is_clear() and @encloses(at) {
+      half_turns(@outline.corners, at) == 2
+        and is_served(network, office, area, at)
+        and every other: Size { @others.has(other) == is_as_near(network, other, office, at) }
+    }
+  }
+}
+
+// Each bit of the region that has a tie is in one piece, and no other ground is in any.
+pub spec fn Region.has_exact_ties(self, network: Network, area: Area) -> Bool {
+  (every tie in @ties { tie.is_exact(network, @office, area) }) and every at: Sample {
+    if at.is_clear() {
+      @ties.count(tie => tie.encloses(at))
+        == if is_tied(network, @office, area, at) { 1 } else { 0 }
+    }
+  }
+}
+
 pub spec fn Region.encloses(self, at: Sample) -> Bool { half_turns(corners_of(@outline), at) != 0 }
 
 // There's no gap and no overlap, and nothing outside the area is enclosed.
@@ -68,12 +106,17 @@ pub spec fn covers_once(all: [Region], area: Area) -> Bool {
 pub fn regions(network: Network, area: Area) -> List<Region> {
   claim result.map(each => Int(each.office))
     == range_list(0, network.offices.size).filter(office => network.is_open(office))
-  claim every each in result { each.has_exact_outline(network, area) }
+  claim every each in result {
+    each.has_exact_outline(network, area) and each.has_exact_ties(network, area)
+  }
+
   claim covers_once(result, area)
 
   var all = List<Region>()
   for office in 0..network.offices.size {
-    invariant every each in all { each.has_exact_outline(network, area) }
+    invariant every each in all {
+      each.has_exact_outline(network, area) and each.has_exact_ties(network, area)
+    }
 
     if network.is_open(office) { all.push(region(network, office, area)) }
   }
@@ -137,7 +180,7 @@ type Quarter {
   takers: List<Rival>,  // These take some of the ground within reach.
   losers: List<Rival>,  // These tie over an area, and are listed later.
 }
-  claim @reach.u >= 0 and @reach.v >= 0 and are_takers(@takers)
+  claim @reach.u >= 0 and @reach.v >= 0 and are_takers(@takers) and are_losers(@losers)
 
 fn Quarter.new(network: Network, office: Size, frame: Frame, area: Area) -> Quarter {
   proved require network.serves(office, frame.origin),
@@ -157,7 +200,9 @@ fn Quarter.new(network: Network, office: Size, frame: Frame, area: Area) -> Quar
   takers = rivals.filter(rival => rival.takes(far))
   proof takers_bound_the_ground(frame, rivals, takers, far, network, office, area)
   stairs = staircase(takers, Window { near: center, far })
-  Quarter { frame, reach: far, stairs, takers, losers: rivals.filter(rival => rival.loses_ties()) }
+  losers = rivals.filter(rival => rival.loses_ties())
+  proof losers_make_the_ties(frame, rivals, losers, network, office, area)
+  Quarter { frame, reach: far, stairs, takers, losers }
 }
 
 // This quarter's stretch of the region's outline, which goes through the origin if it has no area.
@@ -173,10 +218,25 @@ fn Quarter.extent(self) -> Spot {
 }
 
 fn Quarter.ties(self) -> List<Tie> {
-  tied_windows(@losers, @reach).filter_map(tied => {
-    path = @frame.path([tied.window.near] + staircase(@takers, tied.window))
-    Tie { others: tied.rivals, outline: try Polygon.of(path) }
-  })
+  claim @shows_ties(result)
+
+  windows = tied_windows(@losers, @reach)
+  var pieces = List<Tie>()
+  for i, tied in windows {
+    invariant @shows_windows(pieces, windows[..i])
+
+    stairs = staircase(@takers, tied.window)
+    spec edge = stairs
+    path = @frame.path([tied.window.near] + stairs)
+    proof path_goes_around_window(@frame, path, edge, @takers, tied.window)
+    outline = Polygon.of(path)
+    proof piece_shows_window(self, pieces, windows[..i], tied, outline)
+    prove windows[..i + 1] == windows[..i] + [tied]
+    if outline is some(shape) { pieces.push(Tie { others: tied.rivals, outline: shape }) }
+  }
+
+  proof windows_show_the_ties(self, pieces, windows)
+  pieces
 }
 
 // Two neighboring quarters share half an axis. It has a spur if the office reaches farther along it
@@ -193,6 +253,7 @@ fn spur_between(a: Quarter, b: Quarter) -> Spur? {
 
 pub fn region(network: Network, office: Size, area: Area) -> Region {
   claim result.office == office and result.has_exact_outline(network, area)
+  claim result.has_exact_ties(network, area)
 
   origin = area.closest_point(network.offices[office].at)
   proof no_ground_without_the_origin(network, office, area, network.nearest(origin), origin)
@@ -219,5 +280,16 @@ pub fn region(network: Network, office: Size, area: Area) -> Region {
     spurs.push(Spur { from: Corner.of(origin), to: Corner.of(origin) })
   }
 
-  Region { office, outline, ties: quarters.flat_map(quarter => quarter.ties()), spurs }
+  ties = quarters.flat_map(quarter => quarter.ties())
+  spec pieces = [quarters[0].ties(), quarters[1].ties(), quarters[2].ties(), quarters[3].ties()]
+  prove ties == pieces[0] + pieces[1] + pieces[2] + pieces[3]
+  proof quarters_have_the_ties(
+    Region { office, outline, ties, spurs },
+    quarters,
+    pieces,
+    origin,
+    network,
+    area,
+  )
+  Region { office, outline, ties, spurs }
 }

@@ -189,3 +189,69 @@ proof fn edge_outlines_our_ground(top: [Spot], stairs: [Spot], rivals: [Rival], 
     prove steps_over(stairs, mark) == steps_over(top, mark)
   }
 }
+
+// The windows hold each tie that's before the column `left`, or before both `right` and `row`.
+spec fn cover_ties(
+  windows: [TiedWindow],
+  left: Int,
+  right: Int,
+  row: Int,
+  losers: [Rival],
+  far: Spot,
+) -> Bool {
+  (every tied in windows { tied.is_right(losers, far) }) and every mark: Mark {
+    if mark.is_clear() {
+      is_done = mark.u < 4 * left or (mark.u < 4 * right and mark.v < 4 * row)
+      windows.count(tied => tied.window.has(mark))
+        == if is_done and (Window { near: center, far }).has(mark) and has_tie(mark, losers) {
+          1
+        } else {
+          0
+        }
+    }
+  }
+}
+
+proof fn window_covers_its_ties(
+  windows: [TiedWindow],
+  tied: TiedWindow,
+  losers: [Rival],
+  far: Spot,
+) {
+  (from, to) = (tied.window.near, tied.window.far)
+
+  require are_losers(losers), cover_ties(windows, from.u, to.u, from.v, losers, far)
+  require 0 <= from.u < to.u <= far.u, 0 <= from.v < to.v <= far.v
+  require every rival in losers {
+    not (from.u < rival.ahead.u < to.u) and not (from.v < rival.ahead.v < to.v)
+  }
+
+  require every office: Size {
+    tied.rivals.has(office) == ties_at(from.mark(), office, losers)
+  }
+
+  claim cover_ties(
+    if tied.rivals.is_empty() { windows } else { windows + [tied] },
+    from.u,
+    to.u,
+    to.v,
+    losers,
+    far,
+  )
+
+  prove every mark: Mark {
+    if mark.is_clear() and tied.window.has(mark) {
+      every rival in losers {
+        (rival.lead_at_mark(mark) == 0) == (rival.lead_at_mark(from.mark()) == 0)
+      }
+    }
+  }
+
+  prove tied.is_right(losers, far)
+  prove if not tied.rivals.is_empty() { tied.rivals.has(tied.rivals[0]) }
+  prove every mark: Mark {
+    if mark.is_clear() and tied.window.has(mark) {
+      has_tie(mark, losers) == not tied.rivals.is_empty()
+    }
+  }
+}

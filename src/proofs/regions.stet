@@ -280,6 +280,7 @@ proof fn takers_bound_the_ground(
 spec fn Quarter.is_exact(self, network: Network, office: Int, area: Area) -> Bool {
   quadrant.outlines(@stairs, @takers, Window { near: center, far: @reach })
     and @frame.is_bounded_by(@takers, @reach, network, office, area)
+    and @frame.has_ties_with(@losers, network, office, area)
 }
 
 // An office that doesn't serve its nearest point of the area serves none of it.

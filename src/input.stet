@@ -76,6 +76,12 @@ pub fn read_population(text: Str, area: Area) -> List<Place> {
 }
 
 pub fn read_closure(name: Str, today: Network) -> Proposal {
+  claim if succeeds {
+    result is :close(closed)
+      and today.can_close(closed)
+      and today.offices[closed].name == name.trim()
+  }
+
   office = today.offices.find_where(office => office.name == name.trim())
     else fail BadInput { message: "no office has that name" }
   if not today.can_close(office) { fail BadInput { message: "it's the only office" } }

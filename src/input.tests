@@ -32,6 +32,21 @@ test "a bad list of offices is refused" {
     == "x: must be -1000000000 to 1000000000, on line 2"
 }
 
+test "a closure is of the office with just that name" {
+  today = read_offices("name,x,y\nMill Road,0,0\nOld Mill,1,0\nmill,2,0\nMill,3,0\n")
+  expect read_closure(each("Mill", " Mill "), today) == :close(3)
+  expect read_closure(each("Mil", "Road", "MILL", ""), today) fails BadInput { .. }
+}
+
+test "a new office's name follows the same rules as the others" {
+  today = read_offices("name,x,y\nMill,0,0\n")
+  expect read_opening(" New , 1 , -2 ", today)
+    == :open(Office { name: "New", at: Point { x: 1, y: -2 } })
+  expect read_opening("{each(" Mill ", " ", "a\u{1b}b", "a\u{ffff}")},1,1", today) fails BadInput {
+    ..,
+  }
+}
+
 test "rows for one point are added, empty points are dropped, and the edge is inside" {
   expect read_population("x,y,people\n5,9,3\n0,0,0\n-5,0,1\n5,9,4\n", area)
     == places_at([(5, 9, 7), (-5, 0, 1)])

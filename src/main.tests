@@ -80,6 +80,16 @@ test "moves lists each reassigned point under each proposal" with scenarios {
   })
 }
 
+test "any number of proposals give the reports that they'd give alone" with scenarios {
+  options = ["--close Mid", "--open A,5,5", "--close West", "--open A,9,1", "--close Mid"]
+  with_tool(() => {
+    today = run_command("report {inputs}").stdout
+    alone =
+      options.map(option => copy run_command("report {inputs} {option}").stdout.trim_prefix(today))
+    expect run_command("report {inputs} {options.join(" ")}").stdout == today + alone.join("")
+  })
+}
+
 test "regions lists polygons, ties and spurs, today or under one proposal" with scenarios {
   with_tool(() => {
     write_file("offices", "name,x,y\nA,-2,0\nB,-1,1\nC,-1,-1\nFar,90,0\n")
@@ -108,7 +118,9 @@ test "regions lists polygons, ties and spurs, today or under one proposal" with 
 
 test "map draws today or one proposal" with scenarios {
   with_tool(() => {
-    expect run_command("map {inputs}").stdout.contains(">Today</text>")
+    today = run_command("map {inputs}").stdout
+    expect today.contains(">Today</text>")
+    expect today.contains("<title>3,000 people at (9, 0), 1 from Mid</title>")
     expect run_command("map {inputs} --close Mid").stdout.contains(">Close Mid</text>")
     expect run_command("map {inputs} --close Mid --open New,1,1")
       == refused("this command shows one proposal at a time")
@@ -490,19 +502,27 @@ fn World.marks_for_people(self) -> List<Text> {
   dots
 }
 
+fn World.expect_map(self) {
+  var expected =
+    [@title, worst_served_line(@after, @homes)] + @marks_for_ground() + @marks_for_people()
+  for site in @sites + @after.filter(site => not @sites.has(site)) {
+    expected.push("office translate({pixel(site.x, site.y).replace(",", " ")})")
+    expected.push(if @after.has(site) { site.name } else { "{site.name} (closed)" })
+  }
+
+  with_tool(() => { expect marks(@run("map offices people")) == expected })
+}
+
 test "the map shows the regions, people and offices as a proposal would leave them" (
   positions: Positions,
   rows: Rows,
   change: Change,
 ) with scenarios {
-  world = World(positions, rows, change)
-  var expected = [world.title, worst_served_line(world.after, world.homes)]
-    + world.marks_for_ground()
-    + world.marks_for_people()
-  for site in world.sites + world.after.filter(site => not world.sites.has(site)) {
-    expected.push("office translate({pixel(site.x, site.y).replace(",", " ")})")
-    expected.push(if world.after.has(site) { site.name } else { "{site.name} (closed)" })
-  }
+  World(positions, rows, change).expect_map()
+}
 
-  with_tool(() => { expect marks(world.run("map offices people")) == expected })
+test "an office's four spurs are all listed and drawn" with scenarios {
+  world = World([(0, 0), (1, 1), (1, -1), (-1, 1)], [], :open(-1, -1))
+  expect regions_of(world.after)[0].spurs.size == 4
+  if each(true, false) { world.expect_regions() } else { world.expect_map() }
 }

@@ -5,7 +5,9 @@ pub fn with_commas(number: i128) -> Text {
   "{with_commas(number / 1000)},{Int(number % 1000).abs().zero_pad(3)}"
 }
 
-expect with_commas(0) == "0"
+expect [-1000, -999, 0, 999, 1000].map(n => with_commas(n))
+  == ["-1,000", "-999", "0", "999", "1,000"]
+
 expect with_commas(-1_002_030) == "-1,002,030"
 expect with_commas(40_000_000_000_000_000_000) == "40,000,000,000,000,000,000"
 

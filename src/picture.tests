@@ -29,6 +29,9 @@ test "a closure's map shows the former region, and who travels farther" {
   expect svg.contains("points='40,570 1000,570 1000,90 40,90'><title>3,3</title>")
   expect not svg.contains("<title>1,1")
   expect svg.contains("1,1 (closed)")
+  expect svg.contains("translate(136 474)\">{office_mark(is_open: false).text()}")
+  expect ["former region", "travel farther", "move, same trip"].all(key => svg.contains(key))
+  expect not svg.contains("travel less")
   expect svg.contains(dot(40, 570, 13.0, :farther))
   expect svg.contains(dot(904, 570, 6.5, :as_far))
   expect svg.contains(dot(520, 90, 3.25, :stays))
@@ -38,10 +41,17 @@ test "an opening's map shows who travels less, and escapes the name" {
   svg = draw_proposal(today(), :open(Office { name: "<A&B>", at: Point { x: 12, y: 0 } }), field)
   expect svg.contains(dot(904, 570, 6.5, :nearer))
   expect svg.contains("&lt;A&amp;B&gt;, outside at (12, 0)")
+  expect svg.contains("translate(1000 570)")
   expect not svg.contains("<A&B>")
 }
 
 test "a spur is drawn, even where nobody lives" {
   svg = draw_today(Coverage(network_at([(1, 2), (2, 3), (2, 1)]), []), field)
   expect svg.contains(ribbon((232.0, 378.0), (1000.0, 378.0), region_colors[0], "1,2").text())
+}
+
+test "a tall area is scaled to fit its height" {
+  tall = Area { west: 0, south: 0, east: 5, north: 10 }
+  expect draw_today(Coverage(network_at([(1, 1)]), []), tall)
+    .contains("points='40,1050 520,1050 520,90 40,90'")
 }

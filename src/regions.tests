@@ -53,6 +53,31 @@ test "the first office keeps the border between two that tie with it" {
     == [Spur { from: Corner { x: 8, y: 10 }, to: Corner { x: 20, y: 10 } }]
 }
 
+// Turns the position about (0, 0), so that east becomes `heading`.
+fn turned(at: (Int, Int), heading: (Int, Int)) -> Point {
+  Point { x: heading.0 * at.0 - heading.1 * at.1, y: heading.1 * at.0 + heading.0 * at.1 }
+}
+
+// The office is on the edge, so it also ties with each of the others along that.
+test "spurs can cross the largest area, in any direction" {
+  edge = max_coordinate
+  heading = each((1, 0), (0, 1), (-1, 0), (0, -1))
+  offices = [(-edge, 0), (1 - edge, 1), (1 - edge, -1)].map(at => turned(at, heading))
+  network = network_at(offices.map(at => (at.x, at.y)))
+  spurs = region(network, 0, Area { west: -edge, south: -edge, east: edge, north: edge }).spurs
+  expect spurs.size == 3
+  for (from, to) in [
+    ((1 - edge, 0), (edge, 0)),
+    ((-edge, 1), (-edge, edge)),
+    ((-edge, -1), (-edge, -edge)),
+  ] {
+    expect spurs.has(Spur {
+      from: Corner.of(turned(from, heading)),
+      to: Corner.of(turned(to, heading)),
+    })
+  }
+}
+
 test "an office outside the area may serve just one point" {
   region = regions(network_at([(-1, 0), (1, 0), (0, 1)]), field)[0]
   expect region.outline is none

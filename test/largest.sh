@@ -13,12 +13,19 @@ printf 'name,x,y\nNear,%s,%s\nFar,-%s,-%s\n' $edge $edge $edge $edge > offices
 printf 'x,y,people\n%s,%s,10000000000\n' $edge $edge > people
 "$PROGRAM" report offices people --area $area --close Near > out
 expect_text 'Extra travel: 40,000,000,000,000,000,000 in all, 4,000,000,000.00 on average'
+expect_text 'average, 4,000,000,000 to 4,000,000,000 each'
+expect_text '10,000,000,000 people at (1000000000, 1000000000), 4,000,000,000 from Far'
 "$PROGRAM" moves offices people --area $area --close Near > out
 expect_text '10000000000,Near,Far,0,4000000000,4000000000'
 "$PROGRAM" regions offices --area $area --close Near > out
 expect_text '"Far","","4000000000000000000",'
 "$PROGRAM" map offices people --area $area > out
 expect_text "points='1000,1050 1000,90 40,90'"
+
+# An area of ties is exact to the last digit too.
+printf 'name,x,y\nA,0,0\nB,1,1\n' > offices
+"$PROGRAM" regions offices --area $area | tr -d '"' > out
+expect_text 'tie,A,B,999999999000000000,POLYGON ((1 -1000000000, 1000000000 -1000000000, 1000000000 0, 1 0,'
 
 # 1,200 offices, and three people at each of a million points.
 area=0,0,1000,1000

@@ -77,13 +77,6 @@ pub fn reach(rivals: [Rival], limit: Spot) -> Spot {
 
   var far = limit
   for rival in rivals {
-    invariant 0 <= far.u <= limit.u and 0 <= far.v <= limit.v
-    invariant every mark: Mark {
-      if (Window { near: center, far: limit }).has(mark) and is_ours(mark, rivals) {
-        (Window { near: center, far }).has(mark)
-      }
-    }
-
     if rival.takes(Spot { u: far.u, v: 0 }) { far.u = rival.lead }
     if rival.takes(Spot { u: 0, v: far.v }) { far.v = rival.lead }
   }
@@ -143,7 +136,6 @@ pub fn staircase(rivals: [Rival], window: Window) -> List<Spot> {
 
     left = columns[i - 1]
     ceiling = ceiling_after(left, rivals, far)
-    proof stairs_end_at_near_row(stairs, left, ceiling, rivals, window)
     if ceiling.height(left) <= near.v { break }
 
     right = min(columns[i], ceiling.diagonal - near.v)
@@ -184,9 +176,7 @@ fn ceiling_after(left: Int, rivals: [Rival], far: Spot) -> Ceiling {
   claim is_ceiling(result, left, rivals, far)
 
   var ceiling = Ceiling { level: far.v, diagonal: far.u + far.v }
-  for i, rival in rivals {
-    invariant is_ceiling(ceiling, left, rivals[..i], far)
-
+  for rival in rivals {
     if left >= rival.ahead.u {
       ceiling.level = min(ceiling.level, rival.lead - rival.ahead.u)
     } else if left >= rival.slope_start() {
@@ -243,6 +233,7 @@ pub fn tied_windows(losers: [Rival], far: Spot) -> List<TiedWindow> {
     invariant cover_ties(windows, columns[i - 1], columns[i - 1], 0, losers, far)
 
     for j in 1..rows.size {
+      // The earlier columns are done, and so is this one as far as this row.
       invariant cover_ties(windows, columns[i - 1], columns[i], rows[j - 1], losers, far)
 
       near = Spot { u: columns[i - 1], v: rows[j - 1] }

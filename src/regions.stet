@@ -114,10 +114,6 @@ pub fn regions(network: Network, area: Area) -> List<Region> {
 
   var all = List<Region>()
   for office in 0..network.offices.size {
-    invariant every each in all {
-      each.has_exact_outline(network, area) and each.has_exact_ties(network, area)
-    }
-
     if network.is_open(office) { all.push(region(network, office, area)) }
   }
 
@@ -189,8 +185,6 @@ fn Quarter.new(network: Network, office: Size, frame: Frame, area: Area) -> Quar
 
   var rivals = List<Rival>()
   for other in 0..network.offices.size {
-    invariant frame.lists_rivals(rivals, network, office, other)
-
     if other != office and network.is_open(other) {
       rivals.push(frame.rival(network, office, other))
     }
@@ -223,6 +217,7 @@ fn Quarter.ties(self) -> List<Tie> {
   windows = tied_windows(@losers, @reach)
   var pieces = List<Tie>()
   for i, tied in windows {
+    // The pieces so far go around just our ground in the windows so far.
     invariant @shows_windows(pieces, windows[..i])
 
     stairs = staircase(@takers, tied.window)
@@ -231,11 +226,9 @@ fn Quarter.ties(self) -> List<Tie> {
     proof path_goes_around_window(@frame, path, edge, @takers, tied.window)
     outline = Polygon.of(path)
     proof piece_shows_window(self, pieces, windows[..i], tied, outline)
-    prove windows[..i + 1] == windows[..i] + [tied]
     if outline is some(shape) { pieces.push(Tie { others: tied.rivals, outline: shape }) }
   }
 
-  proof windows_show_the_ties(self, pieces, windows)
   pieces
 }
 

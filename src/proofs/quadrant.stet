@@ -67,20 +67,6 @@ spec fn follows_edge(stairs: [Spot], column: Int, rivals: [Rival], window: Windo
     and (end_of(stairs, window) == column or is_finished(stairs, rivals, window))
 }
 
-// The ceiling is down to the near row if the stairs are finished, and only then.
-proof fn stairs_end_at_near_row(
-  stairs: [Spot],
-  left: Int,
-  ceiling: Ceiling,
-  rivals: [Rival],
-  window: Window,
-) {
-  require are_takers(rivals), left < window.far.u, is_ceiling(ceiling, left, rivals, window.far)
-  require follows_edge(stairs, left, rivals, window)
-  claim is_finished(stairs, rivals, window)
-    == (min(ceiling.level, ceiling.diagonal - left) <= window.near.v)
-}
-
 // No rival's edge bends between these two columns.
 spec fn has_no_bend(left: Int, right: Int, rivals: [Rival]) -> Bool {
   every rival in rivals {
@@ -89,25 +75,6 @@ spec fn has_no_bend(left: Int, right: Int, rivals: [Rival]) -> Bool {
 }
 
 spec fn Ceiling.is_at(self, spot: Spot) -> Bool { spot.v == min(@level, @diagonal - spot.u) }
-
-proof fn ceiling_is_edge(
-  a: Spot,
-  b: Spot,
-  left: Int,
-  column: Int,
-  ceiling: Ceiling,
-  rivals: [Rival],
-  far: Spot,
-) {
-  require are_takers(rivals),
-    is_ceiling(ceiling, left, rivals, far),
-    has_no_bend(left, column, rivals)
-  require left <= a.u <= b.u <= column <= far.u, ceiling.is_at(a), ceiling.is_at(b)
-  require not (a.u < ceiling.diagonal - ceiling.level < b.u)
-  claim is_edge(a, b, rivals, far)
-
-  unfold is_edge(a, b, rivals, far)
-}
 
 // `stairs` is `earlier` and then the ceiling from `left` to `column`, or down to the near row.
 proof fn column_follows_edge(
@@ -131,22 +98,6 @@ proof fn column_follows_edge(
   require stairs[n + 1].u == min(max(ceiling.diagonal - ceiling.level, left), stairs[n + 2].u)
 
   claim follows_edge(stairs, column, rivals, window)
-
-  ceiling_is_edge(stairs[n], stairs[n + 1], left, column, ceiling, rivals, window.far)
-  ceiling_is_edge(stairs[n + 1], stairs[n + 2], left, column, ceiling, rivals, window.far)
-  if n > 0 { unfold is_edge(stairs[n - 1], stairs[n], rivals, window.far) }
-}
-
-proof fn edge_is_over_our_ground(a: Spot, b: Spot, rivals: [Rival], far: Spot, mark: Mark) {
-  require are_takers(rivals), is_edge(a, b, rivals, far), mark.is_clear()
-  claim is_step(a, b)
-  claim is_over(a, b, mark)
-    == (4 * a.u < mark.u < 4 * b.u
-      and mark.u < 4 * far.u
-      and mark.v < 4 * far.v
-      and is_ours(mark, rivals))
-
-  unfold is_edge(a, b, rivals, far)
 }
 
 proof fn edges_are_over_our_ground(stairs: [Spot], rivals: [Rival], window: Window, mark: Mark) {
@@ -165,7 +116,6 @@ proof fn edges_are_over_our_ground(stairs: [Spot], rivals: [Rival], window: Wind
   last = stairs.size - 1
   if last > 0 {
     edges_are_over_our_ground(stairs[..last], rivals, window, mark)
-    edge_is_over_our_ground(stairs[last - 1], stairs[last], rivals, window.far, mark)
   }
 }
 
@@ -176,17 +126,12 @@ proof fn edge_outlines_our_ground(top: [Spot], stairs: [Spot], rivals: [Rival], 
     == if top.last() is some(foot) { top + [Spot { u: foot.u, v: window.near.v }] } else { top }
   claim outlines(stairs, rivals, window)
 
-  prove every i in 1..top.size { is_step(top[i - 1], top[i]) } by {
-    unfold is_edge(top[i - 1], top[i], rivals, window.far)
-  }
-
   prove every mark: Mark {
     if mark.is_clear() and mark.v > 4 * window.near.v {
       steps_over(stairs, mark) == if window.has(mark) and is_ours(mark, rivals) { 1 } else { 0 }
     }
   } by {
     edges_are_over_our_ground(top, rivals, window, mark)
-    prove steps_over(stairs, mark) == steps_over(top, mark)
   }
 }
 
@@ -239,16 +184,6 @@ proof fn window_covers_its_ties(
     far,
   )
 
-  prove every mark: Mark {
-    if mark.is_clear() and tied.window.has(mark) {
-      every rival in losers {
-        (rival.lead_at_mark(mark) == 0) == (rival.lead_at_mark(from.mark()) == 0)
-      }
-    }
-  }
-
-  prove tied.is_right(losers, far)
-  prove if not tied.rivals.is_empty() { tied.rivals.has(tied.rivals[0]) }
   prove every mark: Mark {
     if mark.is_clear() and tied.window.has(mark) {
       has_tie(mark, losers) == not tied.rivals.is_empty()

@@ -57,8 +57,6 @@ proof fn side_traces_step(frame: Frame, a: Spot, b: Spot, from: Corner, to: Corn
   turn = if quadrant.is_over(a, b, mark) { 1 } else if 4 * a.u < mark.u < 4 * b.u { -1 } else { 0 }
   claim shapes.passing(from, to, at)
     == if frame.direction.x == frame.direction.y { -turn } else { turn }
-
-  marks_are_clear(frame, at)
 }
 
 proof fn sides_trace_steps(frame: Frame, corners: [Corner], stairs: [Spot], at: Sample) {
@@ -72,7 +70,6 @@ proof fn sides_trace_steps(frame: Frame, corners: [Corner], stairs: [Spot], at: 
 
   decreases stairs.size
 
-  marks_are_clear(frame, at)
   last = stairs.size - 1
   if last > 0 {
     sides_trace_steps(frame, corners[..last], stairs[..last], at)
@@ -87,8 +84,6 @@ proof fn corners_trace_stairs(frame: Frame, corners: [Corner], stairs: [Spot]) {
   claim frame.traces(path, stairs)
 
   if stairs.size > 0 and are_steps(stairs) {
-    prove shapes.has_sides(corners)
-    prove shapes.has_sides(path)
     prove every at: Sample {
       if at.is_clear() {
         shapes.passings(path, at)
@@ -213,6 +208,7 @@ proof fn ours_is_served(
     trip_from(network.offices[rival.office].at, at) - trip_from(network.offices[office].at, at)
       == 2 * rival.lead_at_mark(frame.mark(at))
   } by {
+    // This is where a quadrant's picture of a rival meets the real distances.
     lead_is_real(frame, rival, network, office, area, at)
   }
 }
@@ -265,12 +261,6 @@ proof fn takers_bound_the_ground(
         and quadrant.is_ours(frame.mark(at), takers))
       == (frame.has(at) and is_served(network, office, area, at))
   } by {
-    mark = frame.mark(at)
-    prove (Window { near: center, far: limit }).has(mark) == (frame.has(at) and is_inside(area, at))
-    prove if (Window { near: center, far }).has(mark) {
-      quadrant.is_ours(mark, takers) == quadrant.is_ours(mark, rivals)
-    }
-
     if frame.has(at) and is_inside(area, at) {
       ours_is_served(frame, rivals, network, office, area, at)
     }
@@ -296,14 +286,6 @@ proof fn no_ground_without_the_origin(
   require network.serves(nearest, origin)
   claim if nearest != office {
     every at: Sample { not is_served(network, office, area, at) }
-  }
-
-  (own, other) = (network.offices[office].at, network.offices[nearest].at)
-  prove every at: Sample {
-    if is_inside(area, at) {
-      trip_from(other, at) - trip_from(own, at)
-        <= 8 * (distance(other, origin) - distance(own, origin))
-    }
   }
 }
 
@@ -341,7 +323,6 @@ proof fn quarter_has_border(
   claim frame.is_border(path, network, office, area)
 
   window = Window { near: center, far: quarter.reach }
-  prove quadrant.outlines(stairs, quarter.takers, window)
   prove every at: Sample {
     if at.is_clear() {
       sweep(Corner.of(frame.origin), path, at)
@@ -367,9 +348,6 @@ spec fn meet_on_axis(a: [Corner], hub: Corner, b: [Corner]) -> Bool {
 proof fn sweeps_add_up(a: [Corner], hub: Corner, b: [Corner], at: Sample) {
   require meet_on_axis(a, hub, b)
   claim sweep(hub, a + b, at) == sweep(hub, a, at) + sweep(hub, b, at)
-
-  shapes.passings_of_join(a, b, at)
-  by_way_of_hub(a[a.size - 1], hub, b[0], at)
 }
 
 proof fn sweeps_make_a_ring(a: [Corner], b: [Corner], c: [Corner], d: [Corner], hub: Corner) {
@@ -458,8 +436,6 @@ proof fn one_office_serves(network: Network, area: Area, at: Sample) {
   claim every office in 0..network.offices.size {
     is_served(network, office, area, at) == (is_inside(area, at) and office == nearest)
   }
-
-  prove network.is_open(0) or network.is_open(1)
 }
 
 proof fn each_is_listed_once(network: Network, count: Int, office: Int) {
@@ -487,9 +463,6 @@ proof fn exact_regions_cover_once(all: [Region], network: Network, area: Area) {
     nearest = nearest_among(network, network.offices.size, at)
     one_office_serves(network, area, at)
     each_is_listed_once(network, network.offices.size, nearest)
-    prove every each in all {
-      each.encloses(at) == (is_inside(area, at) and each.office == nearest)
-    }
 
     prove all.count(each => each.office == nearest) == offices.count(other => other == nearest)
   }

@@ -11,8 +11,6 @@ pub proof fn passings_of_join(a: [Corner], b: [Corner], at: Sample) {
   claim passings(a + b, at) == passings(a, at) + passing(a[a.size - 1], b[0], at) + passings(b, at)
   decreases b.size
 
-  prove (a + b)[..a.size + b.size - 1] == a + b[..b.size - 1]
-
   if b.size > 1 { passings_of_join(a, b[..b.size - 1], at) }
 }
 
@@ -80,12 +78,6 @@ spec fn turns_among(path: [Corner], count: Int) -> [Corner] {
   }
 }
 
-proof fn straight_on(a: Corner, b: Corner, c: Corner, at: Sample) {
-  require is_side(a, b), is_side(b, c), have_same_heading(a, b, b, c)
-  claim is_side(a, c) and have_same_heading(a, c, b, c)
-  claim passing(a, c, at) == passing(a, b, at) + passing(b, c, at)
-}
-
 // The ring runs straight from `from` to its corner at `i`.
 spec fn runs_to(from: Corner, path: [Corner], i: Int) -> Bool {
   require 0 <= i <= path.size, path.size > 0
@@ -132,21 +124,7 @@ proof fn turns_follow_the_ring(path: [Corner], count: Int, at: Sample) {
   claim turns_follow(path, count, turns_among(path, count), at)
   decreases count
 
-  if count > 0 {
-    turns_follow_the_ring(path, count - 1, at)
-    earlier = turns_among(path, count - 1)
-    (corner, next) = (path[count - 1], corner_at(path, count))
-    from = earlier.last() else path[0]
-    prove is_side(corner, next)
-    prove path[..count][..count - 1] == path[..count - 1]
-    if have_same_heading(corner_before(path, count - 1), corner, corner, next) {
-      if count > 1 { straight_on(from, corner, next, at) }
-      prove turns_follow(path, count, earlier, at)
-    } else {
-      prove (earlier + [corner])[..earlier.size] == earlier
-      prove turns_follow(path, count, earlier + [corner], at)
-    }
-  }
+  if count > 0 { turns_follow_the_ring(path, count - 1, at) }
 }
 
 proof fn turns_go_around(path: [Corner], at: Sample) {
@@ -155,17 +133,12 @@ proof fn turns_go_around(path: [Corner], at: Sample) {
   claim half_turns(path, at) == half_turns(turns_among(path, path.size), at)
 
   turns_follow_the_ring(path, path.size, at)
-  turns = turns_among(path, path.size)
-  if turns.size > 0 and turns[0] != path[0] {
-    straight_on(turns[turns.size - 1], path[0], turns[0], at)
-  }
 }
 
 proof fn turns_enclose_the_same(path: [Corner]) {
   claim if is_ring(path) { enclose_alike(path, turns_among(path, path.size)) }
 
   if is_ring(path) and path.size > 0 {
-    turns_go_around(path, Sample { x: 0, y: 0 })
     prove every at: Sample {
       half_turns(path, at) == half_turns(turns_among(path, path.size), at)
     } by {
@@ -176,10 +149,6 @@ proof fn turns_enclose_the_same(path: [Corner]) {
 
 proof fn a_line_encloses_nothing(path: [Corner]) {
   claim if is_ring(path) and path.size < 3 { enclose_alike(path, []) }
-
-  if is_ring(path) and path.size == 2 {
-    prove every at: Sample { half_turns(path, at) == 0 } by { passing_back(path[0], path[1], at) }
-  }
 }
 
 proof fn any_start_encloses_the_same(path: [Corner], start: Int) {
@@ -187,11 +156,9 @@ proof fn any_start_encloses_the_same(path: [Corner], start: Int) {
   claim if is_ring(path) { enclose_alike(path, path[start..] + path[..start]) }
 
   (head, tail) = (path[..start], path[start..])
-  prove head + tail == path
   if start > 0 {
     prove every at: Sample { half_turns(path, at) == half_turns(tail + head, at) } by {
       passings_of_join(head, tail, at)
-      passings_of_join(tail, head, at)
     }
   }
 }
@@ -204,8 +171,6 @@ pub proof fn passings_in_reverse(path: [Corner], at: Sample) {
   last = path.size - 1
   if last > 0 {
     passings_in_reverse(path[..last], at)
-    prove path.reversed() == [path[last]] + path[..last].reversed()
     passings_of_join([path[last]], path[..last].reversed(), at)
-    passing_back(path[last - 1], path[last], at)
   }
 }

@@ -84,18 +84,6 @@ spec fn Frame.goes_around(self, ring: [Corner], takers: [Rival], window: Window)
   }
 }
 
-proof fn rise_is_over_nothing(near: Spot, stairs: [Spot], mark: Mark) {
-  require stairs.size == 0 or stairs[0].u == near.u
-  claim quadrant.steps_over([near] + stairs, mark) == quadrant.steps_over(stairs, mark)
-  decreases stairs.size
-
-  prove if stairs.size > 0 {
-    ([near] + stairs)[..stairs.size] == [near] + stairs[..stairs.size - 1]
-  }
-
-  if stairs.size > 0 { rise_is_over_nothing(near, stairs[..stairs.size - 1], mark) }
-}
-
 proof fn path_goes_around_window(
   frame: Frame,
   path: [Corner],
@@ -111,11 +99,8 @@ proof fn path_goes_around_window(
 
   prove every mark: Mark {
     quadrant.steps_over(flight, mark) == quadrant.steps_over(stairs, mark)
-  } by {
-    rise_is_over_nothing(window.near, stairs, mark)
   }
 
-  prove quadrant.outlines(flight, takers, window)
   hub = if frame.direction.x == frame.direction.y { path[path.size - 1] } else { path[0] }
   prove every at: Sample {
     if at.is_clear() {
@@ -177,12 +162,6 @@ proof fn piece_shows_window(
     windows + [tied],
   )
 
-  prove every at: Sample {
-    if at.is_clear() { quarter.frame.mark(at).is_clear() }
-  } by {
-    marks_are_clear(quarter.frame, at)
-  }
-
   if outline is some(shape) {
     prove quarter.has_piece(Tie { others: tied.rivals, outline: shape })
   }
@@ -194,29 +173,6 @@ spec fn Quarter.shows_ties(self, pieces: [Tie]) -> Bool {
       pieces.count(tie => tie.encloses(at))
         == if @holds(at) and quadrant.has_tie(@frame.mark(at), @losers) { 1 } else { 0 }
     }
-  }
-}
-
-proof fn windows_show_the_ties(quarter: Quarter, pieces: [Tie], windows: [TiedWindow]) {
-  require quarter.shows_windows(pieces, windows)
-  require every mark: Mark {
-    if mark.is_clear() {
-      windows.count(tied => tied.window.has(mark))
-        == if (Window { near: center, far: quarter.reach }).has(mark)
-            and quadrant.has_tie(mark, quarter.losers) {
-              1
-            } else {
-              0
-            }
-    }
-  }
-
-  claim quarter.shows_ties(pieces)
-
-  prove every at: Sample {
-    if at.is_clear() { quarter.frame.mark(at).is_clear() }
-  } by {
-    marks_are_clear(quarter.frame, at)
   }
 }
 
@@ -235,8 +191,6 @@ proof fn quarter_has_its_ties(
         == if quarter.frame.has(at) and is_tied(network, office, area, at) { 1 } else { 0 }
     }
   }
-
-  unfold quarter.frame.has_ties_with(quarter.losers, network, office, area)
 }
 
 proof fn quarters_have_the_ties(

@@ -10,7 +10,7 @@ SPEC.md is silent on these. Each says what the program does for now.
 
 ## Rules that must always hold
 1. Every population point belongs to one nearest open office, and a tie goes to the one listed first.
-2. The regions' populations add up to the total.
+2. The regions' populations add up to the total of the population file.
 3. Closing an office never reassigns anyone who was using a different one.
 4. Opening an office moves people only to it, and only if their trip gets shorter.
 5. A proposal's report leaves out nobody who moves, and its extra travel is the real change in
@@ -26,7 +26,8 @@ SPEC.md is silent on these. Each says what the program does for now.
 - Office names are unique, not blank, and free of control characters. Spaces around them are dropped.
 - Offices may share a site, and the first listed then serves everyone there.
 - The only office can't be closed.
-- Someone whose office closes counts as reassigned even if another is just as near.
+- Someone whose office closes counts as reassigned even if another is just as near. They count as
+  traveling farther only if their trip grows.
 - Extra travel is one way, is summed over people, and is negative for an opening. Averages are
   rounded to two places, with a half away from zero.
 - Column names may be in any order or case, and other columns are ignored.

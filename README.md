@@ -37,19 +37,43 @@ office can also win a line with no width between two other regions, which is sho
 diagonal: 300 on the same one make 56 MB of `regions`, and 1,000 make 2 GB.
 
 ## What's proved
-For any offices and populated points, once they've been read:
+These hold for any input, in every run that finishes. That a run doesn't crash is only tested.
+
+**The population,** from the file's rows once they've been parsed:
+- Each populated point is listed once, with the people of all its rows, and an empty one is left out.
+  Together the points hold everyone in the rows.
+- A parsed row is refused only if it's outside the area, or takes its point past ten billion people.
+
+**Who goes where,** for any offices and populated points:
 - Each point belongs to exactly one nearest open office, with ties going to the one listed first.
   That holds today and after each proposal.
 - Each region's population is that of its points, and they add up to the total.
-- Closing an office reassigns all of its people and nobody else, and shortens nobody's trip.
+- A closure is of the office that it names. It reassigns all of that office's people and nobody
+  else, and shortens nobody's trip.
 - Opening an office moves people only to it, and only for a shorter trip.
 - A proposal's list of moves has just the points whose office changes, and its total extra travel is
   the change in everyone's travel.
 - The worst-served point is a populated one, and no trip is longer than its own.
 
+**The regions,** for any offices and service area:
+- Each open office has one region. Its outline goes once around all the ground that the office
+  serves, and around nothing else. Every side is level, upright or at 45 degrees.
+- The regions cover the area with no gap or overlap, and nothing outside it.
+- Each bit of an area of ties is in exactly one tie of its region, which names just the other offices
+  that are as near. No other ground is in a tie.
+
+Those three are about ground, and not about lines. The half-unit grid and its diagonals cut the plane
+into triangles that no border crosses, and the proof compares the shapes with direct measurement at a
+point inside every one. The claims are at the top of src/regions.stet, and the proofs in src/proofs/.
+
 ## What's only tested
-- The polygons, ties and spurs. They're compared with direct measurement in every part of the area
-  and along the borders, for every layout of three offices on a small grid and for generated ones.
-- Reading the input, and all printing and drawing, including the report's counts of people moved,
-  its averages and its rows for each office. The report's totals and the list of moves are compared
-  with a slow model.
+- Whatever has no width: the spurs, points exactly on a border, and that an outline has no repeated
+  corner. So is each shape's figure for its area. They're compared with direct measurement for every
+  layout of three offices on a small grid, and for generated ones. At the largest coordinates, shapes
+  are probed at every corner and side, and compared with small layouts that have been enlarged.
+- Parsing the files and options, and passing each row on to be counted.
+- That each command shows the proposal that was asked for, and all printing and drawing. That
+  includes the report's counts of people moved and traveling farther, its averages and ranges, and
+  which of several equally bad points it names. On generated inputs, every line of `report` and every
+  move is compared with a slow model. So are the map's dots and offices. The shapes in `regions` and
+  `map` are compared with those of the offices that the proposal would leave.

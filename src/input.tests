@@ -47,6 +47,29 @@ test "a new office's name follows the same rules as the others" {
   }
 }
 
+test "an office can be closed by the name that the report shows" {
+  (listed, typed) = each(
+    ("Mill Road\u{a0}", "Mill Road"),
+    ("Mill\u{a0}Road", "Mill Road"),
+    ("Mill\u{200b}", "Mill"),
+    ("Cafe\u{301}", "Caf\u{e9}"),
+  )
+  expect read_closure(typed, read_offices("name,x,y\nOther,0,0\n{listed},1,1\n")) == :close(1)
+}
+
+test "a name can't pass for another, or for none" {
+  expect office_problem("name,x,y\nMill\u{a0},0,0\nMill,9,9") == "Mill is listed twice, on line 3"
+  expect office_problem("name,x,y\n\u{ad},0,0")
+    == "the name is blank or has a control character, on line 2"
+}
+
+test "a no-break space around a name is dropped, as any other is" {
+  today = read_offices("name,x,y\u{a0}\n\u{a0}Mill,0,0\n")
+  expect today.offices[0].name == "Mill"
+  expect read_opening("New\u{a0},1,2", today)
+    == :open(Office { name: "New", at: Point { x: 1, y: 2 } })
+}
+
 test "rows for one point are added, empty points are dropped, and the edge is inside" {
   expect read_population("x,y,people\n5,9,3\n0,0,0\n-5,0,1\n5,9,4\n", area)
     == places_at([(5, 9, 7), (-5, 0, 1)])

@@ -1,3 +1,4 @@
+import random
 import tasks
 import ./coverage { People }
 import ./fixtures { places_at }
@@ -68,6 +69,47 @@ test "a no-break space around a name is dropped, as any other is" {
   expect today.offices[0].name == "Mill"
   expect read_opening("New\u{a0},1,2", today)
     == :open(Office { name: "New", at: Point { x: 1, y: 2 } })
+}
+
+// A name as a person sees it, each of whose parts can be typed in several ways.
+type Word = mill | big_mill | cafe | accented_cafe
+type Words = List<Word> where 1 <= it.size <= 2
+
+table spellings(word: Word) -> List<Text> {
+  :mill          => ["mill", "mi\u{ad}ll", "mill\u{200b}"]
+  :big_mill      => ["Mill", "\u{feff}Mill"]
+  :cafe          => ["Cafe", "Ca\u{2060}fe"]
+  :accented_cafe => ["Caf\u{e9}", "Cafe\u{301}", "Cafe\u{200d}\u{301}"]
+}
+
+fn spelled(words: [Word], edit rng: random.Rng) -> Text {
+  spaces = [" ", "  ", "\u{a0}", "\u{202f}", "\u{3000}", " \u{200b} "]
+  var text = spaces[rng.below(spaces.size)].repeat(rng.below(2))
+  for i, word in words {
+    ways = spellings(word)
+    text.add(ways[rng.below(ways.size)])
+    if i + 1 < words.size or rng.below(2) == 0 { text.add(spaces[rng.below(spaces.size)]) }
+  }
+
+  text
+}
+
+test "two names are the same just if they read the same" (a: Words, b: Words, seed: u64) {
+  var rng = random.new(seed)
+  (listed, again, other) = (spelled(a, edit rng), spelled(a, edit rng), spelled(b, edit rng))
+  file = "name,x,y\nFirst,0,0\n{listed},1,1\n"
+  today = read_offices(file)
+  for (typed, is_same) in [(again, true), (other, a == b)] {
+    if is_same {
+      expect read_closure(typed, today) == :close(1)
+      expect read_opening("{typed},2,2", today) fails BadInput { .. }
+      expect office_problem("{file}{typed},2,2").ends_with("is listed twice, on line 4")
+    } else {
+      expect read_closure(typed, today) fails BadInput { .. }
+      expect read_opening("{typed},2,2", today) is :open(_)
+      expect office_problem("{file}{typed},2,2") == "none"
+    }
+  }
 }
 
 test "rows for one point are added, empty points are dropped, and the edge is inside" {

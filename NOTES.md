@@ -24,6 +24,8 @@ SPEC.md is silent on these. Each says what the program does for now.
 - Rows for the same population point are added together. A point with no people is ignored.
 - Of several points that are equally badly served, the first populated one in the file is reported.
 - Office names are unique, not blank, and free of control characters. Spaces around them are dropped.
+- Two names are the same if they differ only in invisible characters, or in how a space or an accent
+  was typed. Case counts. A name is printed as it was listed.
 - Offices may share a site, and the first listed then serves everyone there.
 - The only office can't be closed.
 - Someone whose office closes counts as reassigned even if another is just as near. They count as

@@ -1,9 +1,11 @@
 // Reads the CSV files of offices and of population, and the proposals.
 import csv
+import unicode
 import ./census { Census, Count, Entry }
 import ./coverage { Place, max_people }
 import ./grid { Area, Coordinate, Point, read_coordinate }
 import ./impact { Proposal }
+import ./names
 import ./network { Network, Office }
 
 pub data BadInput { message: Text }
@@ -18,7 +20,7 @@ PopulationRow is csv.Csv
 fn each_row<Row: csv.Csv + Owned>(text: Str, handle: fn(Row, Int) fails BadInput) fails BadInput {
   {
     var reader = csv.named_reader(text, ',')
-    reader.rename_columns(name => name.trim().lower_ascii())
+    reader.rename_columns(name => unicode.trim(name).lower_ascii())
     for column in csv.column_names<Row>() {
       if not reader.names.has(column) { fail BadInput { message: "there's no column {column}" } }
     }
@@ -39,21 +41,13 @@ fn bad_line(line: Int, problem: Str) -> BadInput {
   BadInput { message: "{problem}, on line {line}" }
 }
 
-// Names are printed as they are, so one mustn't be able to disturb a terminal or an SVG file.
-fn is_name(text: Str) -> Bool {
-  not text.is_blank()
-    and not text.char_list().any(c => c.is_unsafe_to_print() or c is '\u{fffe}' | '\u{ffff}')
-}
-
 pub fn read_offices(text: Str) -> Network {
-  var offices = List<Office>(), names = Set<Text>()
+  var offices = List<Office>(), keys = Set<Text>()
   each_row<OfficeRow>(text, (row, line) => {
-    if not is_name(row.name) {
-      fail bad_line(line, "the name is blank or has a control character")
-    }
-
-    if not names.add(row.name) { fail bad_line(line, "{row.name} is listed twice") }
-    offices.push(Office { name: row.name, at: Point { x: row.x, y: row.y } })
+    name =
+      names.read(row.name) else fail bad_line(line, "the name is blank or has a control character")
+    if not keys.add(names.key(name)) { fail bad_line(line, "{name} is listed twice") }
+    offices.push(Office { name, at: Point { x: row.x, y: row.y } })
   })
 
   Network.of(offices) else fail BadInput { message: "there are no offices" }
@@ -75,15 +69,19 @@ pub fn read_population(text: Str, area: Area) -> List<Place> {
   census.places()
 }
 
+fn find_office(name: Str, today: Network) -> Size? {
+  key = names.key(name)
+  today.offices.find_where(office => names.key(office.name) == key)
+}
+
 pub fn read_closure(name: Str, today: Network) -> Proposal {
   claim if succeeds {
     result is :close(closed)
       and today.can_close(closed)
-      and today.offices[closed].name == name.trim()
+      and names.key(today.offices[closed].name) == names.key(name)
   }
 
-  office = today.offices.find_where(office => office.name == name.trim())
-    else fail BadInput { message: "no office has that name" }
+  office = find_office(name, today) else fail BadInput { message: "no office has that name" }
   if not today.can_close(office) { fail BadInput { message: "it's the only office" } }
   :close(office)
 }
@@ -91,7 +89,7 @@ pub fn read_closure(name: Str, today: Network) -> Proposal {
 pub fn read_opening(text: Str, today: Network) -> Proposal {
   office = read_site(text)
     else fail BadInput { message: "expected NAME,X,Y, with whole numbers within a billion of 0" }
-  if today.offices.any(other => other.name == office.name) {
+  if find_office(office.name, today) is not none {
     fail BadInput { message: "an office already has that name" }
   }
 
@@ -103,5 +101,5 @@ fn read_site(text: Str) -> Office? {
   (rest, y) = text.cut_last(',')
   (name, x) = rest.cut_last(',')
   at = Point { x: try read_coordinate(try x), y: try read_coordinate(try y) }
-  if is_name(name) { Office { name: name.trim(), at } } else { none }
+  Office { name: try names.read(name), at }
 }

@@ -23,6 +23,11 @@ test "offices keep their order, and columns are found by name" {
   ]
 }
 
+test "other columns are ignored, even if they share a name" {
+  header = "{each("id", "ID")},x,y,people,id"
+  expect read_population("{header}\n7,1,2,30,8\n", area) == places_at([(1, 2, 30)])
+}
+
 test "a bad list of offices is refused" {
   expect office_problem("") == "there's no column name"
   expect office_problem("name,x,y\n") == "there are no offices"

@@ -28,6 +28,34 @@ test "other columns are ignored, even if they share a name" {
   expect read_population("{header}\n7,1,2,30,8\n", area) == places_at([(1, 2, 30)])
 }
 
+// Any headings, in any places, except for the names of the columns that are read.
+test "other columns change neither what's read nor where a fault is" (
+  others: List<(u8, Text)>,
+  starts_with_mark: Bool,
+) {
+  var columns: List<(Text, Text)> = [("x", "1"), (" Y", "2"), ("People", "30")]
+  for (place, heading) in others + others.first_items(1) {
+    if ["x", "y", "people"].has(unicode.trim(heading).lower_ascii()) { continue }
+    columns.insert(Int(place) % (columns.size + 1), (heading, "9"))
+  }
+
+  var sheet = csv.Writer.for_programs(',')
+  sheet.write_row(columns.map(column => column.0))
+  sheet.write_row(columns.map(column => column.1))
+  text = "{if starts_with_mark { "\u{feff}" } else { "" }}{sheet.take_text()}"
+  expect read_population(text, area) == places_at([(1, 2, 30)])
+
+  line = text.count("\n") + 1
+  expect read_population("{text}0,0", area) fails BadInput {
+    message: "a row has a different number of cells than the header, on line {line}",
+  }
+}
+
+test "a column that's read can't be given twice" {
+  expect office_problem("name,x,y,id,id,{each("x", " X")}\nA,0,0,1,2,3")
+    == "two columns have the same name, on line 1"
+}
+
 test "a bad list of offices is refused" {
   expect office_problem("") == "there's no column name"
   expect office_problem("name,x,y\n") == "there are no offices"

@@ -16,12 +16,33 @@ data PopulationRow { x: Coordinate, y: Coordinate, people: Count }
 OfficeRow is csv.Csv
 PopulationRow is csv.Csv
 
+fn column_name(heading: Str) -> Text { unicode.trim(heading).lower_ascii() }
+
+// The CSV reader refuses any repeated heading, so this puts a number before each that isn't wanted.
+fn number_other_columns(text: Str, wanted: [Text]) -> Text fails csv.ParseError {
+  var header = csv.reader(text, ','), changes = List<csv.Change>()
+  if header.next() {
+    for i, heading in header.row {
+      if not wanted.has(column_name(heading)) {
+        changes.push(:set(header.row_number, i, "{i} {heading}"))
+      }
+    }
+  }
+
+  if changes.is_empty() { return text }
+  csv.with_changes(text, csv.Writer.for_programs(','), changes) catch csv.MissingRow(_) {
+    panic("the header was just read")
+  }
+}
+
 // Passes on each row with its line number.
 fn each_row<Row: csv.Csv + Owned>(text: Str, handle: fn(Row, Int) fails BadInput) fails BadInput {
   {
-    var reader = csv.named_reader(text, ',')
-    reader.rename_columns(name => unicode.trim(name).lower_ascii())
-    for column in csv.column_names<Row>() {
+    wanted = csv.column_names<Row>()
+    numbered = number_other_columns(text, wanted)
+    var reader = csv.named_reader(numbered, ',')
+    reader.rename_columns(column_name)
+    for column in wanted {
       if not reader.names.has(column) { fail BadInput { message: "there's no column {column}" } }
     }
 

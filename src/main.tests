@@ -116,6 +116,16 @@ test "regions lists polygons, ties and spurs, today or under one proposal" with 
   })
 }
 
+test "a tie with one office can't be taken for a tie with two" with scenarios {
+  with_tool(() => {
+    write_file("offices", "name,x,y\nA,0,0\nB; C,0,0\n")
+    write_file("people", "x,y,people\n")
+    expect csv.rows(run_command("regions offices --area 0,0,1,1").stdout, ',')[2][..3]
+      == ["tie", "A", "\"B; C\""]
+    expect run_command("map {inputs}").stdout.contains("A, tied with &quot;B; C&quot;<")
+  })
+}
+
 test "map draws today or one proposal" with scenarios {
   with_tool(() => {
     today = run_command("map {inputs}").stdout

@@ -126,6 +126,27 @@ test "a tie with one office can't be taken for a tie with two" with scenarios {
   })
 }
 
+// Names that are made of the characters that could confuse a list.
+type Piece = Int where 0 <= it <= 4
+type AwkwardName = List<Piece> where 1 <= it.size <= 4
+type AwkwardNames = List<AwkwardName> where 1 <= it.size <= 4
+
+test "the offices of a tie can be read back, whatever their names" (drawn: AwkwardNames)
+    with scenarios {
+  pieces: List<Text> = ["a", "; b", ";", "\"", ","]
+  others = Set.of(drawn.map(name => name.map(i => pieces[i]).join(""))).keys()
+  var file = csv.Writer.for_programs(',')
+  file.write_row(["name", "x", "y"])
+  for name in ["First"] + others { file.write_row([name, "0", "0"]) }
+
+  with_tool(() => {
+    write_file("offices", file.take_text())
+    tied_with = csv.rows(run_command("regions offices --area 0,0,1,1").stdout, ',')[2][2]
+    listed = csv.rows(csv.repair(tied_with, ';', csv.Leniency { trim_around_quotes: true }), ';')
+    expect listed[0].map(name => copy name.trim()) == others
+  })
+}
+
 test "map draws today or one proposal" with scenarios {
   with_tool(() => {
     today = run_command("map {inputs}").stdout

@@ -35,5 +35,8 @@ SPEC.md is silent on these. Each says what the program does for now.
 - Column names may be in any order or case, and other columns are ignored.
 - A polygon includes its border, though a point on the border belongs to the first office listed.
 - An area of ties may come in several pieces, as when offices share a site.
-- In CSV output, a name that a spreadsheet would run as a formula gets a leading apostrophe.
+- A tie's other offices are listed with semicolons, and a name that has a semicolon or a quote is
+  quoted there, as in CSV.
+- In CSV output, a name or part of one that a spreadsheet might run as a formula gets a leading
+  apostrophe.
 - On the map, an office outside the area is marked at the nearest point of the edge.

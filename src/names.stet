@@ -1,4 +1,4 @@
-// Offices' names: which are allowed, and when two are the same.
+// Offices' names: which are allowed, when two are the same, and how several are listed.
 import unicode
 
 // Drops the spaces around a name. Names are printed as they are, so it returns none for one that
@@ -18,4 +18,11 @@ pub fn key(name: Str) -> Text {
   }
 
   unicode.nfc(unicode.words(visible).join(" "))
+}
+
+pub fn list(names: [Text]) -> Text { names.map(quoted_if_needed).join("; ") }
+
+// As in CSV, so that a list can be read in only one way.
+fn quoted_if_needed(name: Str) -> Text {
+  if name.has(';') or name.has('"') { "\"{name.replace("\"", "\"\"")}\"" } else { name }
 }

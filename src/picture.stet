@@ -3,6 +3,7 @@ import markup
 import ./coverage { Coverage, Place }
 import ./grid { Area, Point }
 import ./impact { Impact, Move, Proposal }
+import ./names
 import ./network { Network }
 import ./regions { Region }
 import ./report { describe_people, describe_worst_served }
@@ -107,7 +108,7 @@ fn draw_ground(region: Region, network: Network, view: View) -> Html {
   name = network.offices[region.office].name
   var ties = List<Html>()
   for tie in region.ties {
-    others = tie.others.map(other => network.offices[other].name).join("; ")
+    others = names.list(tie.others.map(other => network.offices[other].name))
     ties.push(hatching(view.points(tie.outline), "{name}, tied with {others}"))
   }
 

@@ -1,6 +1,7 @@
 // The results as CSV, for a spreadsheet or a mapping program.
 import csv
 import ./impact { Impact }
+import ./names
 import ./network { Network }
 import ./numbers { eighths }
 import ./regions { Region, Spur }
@@ -47,7 +48,7 @@ pub fn region_rows(region: Region, network: Network) -> Text {
   }
 
   for tie in region.ties {
-    others = tie.others.map(other => network.offices[other].name).join("; ")
+    others = names.list(tie.others.map(other => network.offices[other].name))
     sheet.write_row([
       "tie",
       name,

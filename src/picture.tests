@@ -55,3 +55,18 @@ test "a tall area is scaled to fit its height" {
   expect draw_today(Coverage(network_at([(1, 1)]), []), tall)
     .contains("points='40,1050 520,1050 520,90 40,90'")
 }
+
+test "people who travel farther aren't painted over by their neighbors who stay" {
+  country = Area { west: 0, south: 0, east: 9600, north: 9600 }
+  town = places_at([(4800, 4800, 100), (4810, 4800, 400), (4810, 4801, 400), (4811, 4800, 400)])
+  svg = draw_proposal(Coverage(network_at([(4000, 4800), (5610, 4800)]), town), :close(0), country)
+  after_red = svg.cut_text(dot(520, 570, 6.5, :farther)).1 else panic("the red dot is drawn")
+  expect not after_red.contains("400 people at")
+}
+
+test "people can be seen in a long, thin area" {
+  strip = Area { west: 0, south: 0, east: 1_000_000_000, north: 1 }
+  people = places_at([(0, 0, 5), (900_000_000, 0, 700)])
+  svg = draw_proposal(Coverage(network_at([(0, 0), (1_000_000_000, 0)]), people), :close(1), strip)
+  expect svg.contains(dot(904, 90, 13.0, :farther))
+}

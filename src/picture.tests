@@ -70,3 +70,31 @@ test "people can be seen in a long, thin area" {
   svg = draw_proposal(Coverage(network_at([(0, 0), (1_000_000_000, 0)]), people), :close(1), strip)
   expect svg.contains(dot(904, 90, 13.0, :farther))
 }
+
+// The radius and fate of each dot, from the bottom of the picture to the top.
+fn dots_in(svg: Str) -> List<(F64, Fate)> {
+  svg.lines().filter_map(line => {
+    (radius, rest) = (try line.strip_prefix("<circle cx")?.cut_text(" r='").1).cut('\'')
+    shown = try Fate.all.first_where(candidate => (rest else "").contains(candidate.color))
+    (radius.to_float() else panic("a radius is a number"), shown)
+  })
+}
+
+type Crowd = List<(Point, coverage.People)> where it.size <= 100
+
+test "in any area, everyone can be seen, with movers on top and those worse off above all" (
+  area: Area,
+  sites: (Point, Point, Point),
+  crowd: Crowd,
+  is_closure: Bool,
+) {
+  places = Map
+    .of(crowd, ((at, people)) => (area.closest_point(at), people))
+    .map((at, people) => Place { at, people })
+  before = Coverage(network_at([sites.0, sites.1].map(at => (at.x, at.y))), places)
+  proposal: Proposal = if is_closure { :close(0) } else { :open(Office { name: "N", at: sites.2 }) }
+  dots = dots_in(draw_proposal(before, proposal, area))
+  expect dots.size == places.size
+  expect dots.all(((radius, _)) => radius >= 1.5)
+  expect dots.map(((_, shown)) => (shown != :stays, shown == :farther)).is_sorted()
+}

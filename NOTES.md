@@ -40,3 +40,4 @@ SPEC.md is silent on these. Each says what the program does for now.
 - In CSV output, a name or part of one that a spreadsheet might run as a formula gets a leading
   apostrophe.
 - On the map, an office outside the area is marked at the nearest point of the edge.
+- On the map, people who move are drawn over those who stay, and those who travel farther over all.

@@ -517,7 +517,11 @@ fn World.marks_for_ground(self) -> List<Text> {
 fn World.marks_for_people(self) -> List<Text> {
   World { sites, homes, after, .. } = self
   var dots = List<Text>()
-  for home in homes {
+  bottom_first = homes.sorted_by(home => {
+    (chosen(after, home) != chosen(sites, home), trip(after, home) > trip(sites, home))
+  })
+
+  for home in bottom_first {
     (office, length) = (chosen(after, home), trip(after, home))
     color = match (length - trip(sites, home)).sign() {
       1 => "#d1352b"

@@ -22,12 +22,12 @@ const region_colors: List<Text> = [
   "#f6d8e2", "#e3e0d2", "#d6dcf7", "#e6f0bf", "#f3dccb",
 ]
 
-// What the map shows happening to a place's people.
-table Fate | color: Str | label: Str {
-  stays    | "#5b6570"  | "people"
-  farther  | "#d1352b"  | "travel farther"
-  as_far   | "#9a6a00"  | "move, same trip"
-  nearer   | "#1568c4"  | "travel less"
+// What the map shows happening to a place's people. A dot is drawn over those of lower layers.
+table Fate | color: Str | label: Str        | layer: Size {
+  stays    | "#5b6570"  | "people"          | 0
+  farther  | "#d1352b"  | "travel farther"  | 2
+  as_far   | "#9a6a00"  | "move, same trip" | 1
+  nearer   | "#1568c4"  | "travel less"     | 1
 }
 
 fn fate(move: Move) -> Fate {
@@ -126,28 +126,32 @@ fn draw_spurs(region: Region, network: Network, view: View) -> List<Html> {
   )
 }
 
-// A dot's area shows its population, except that none is too small to see. Dots shrink as they
-// crowd.
+// A dot's area shows its population, down to a least size. Dots shrink as they crowd.
 fn draw_people(impact: Impact, view: View) -> List<Html> {
   trips = impact.after.trips
   worst = impact.after.worst_served() else return []
   most = trips.map(trip => trip.place.people).max() else panic("the worst trip is one of them")
-  spacing = (view.width() * view.height() / F64(trips.size)).sqrt()
+  count = F64(trips.size)
+
+  // In a thin area, the dots are spread along a line.
+  spacing = max((view.width() * view.height() / count).sqrt(), map_size / count)
   largest = min(0.45 * spacing, largest_dot)
   fates = Map.of(impact.moves, move => (move.before.place.at, fate(move)))
 
-  var dots = List<Html>()
+  var layers = List.filled(Fate.all.size, List<Html>())
   for trip in trips {
     Place { at, people } = trip.place
     (x, y) = view.pixel(Corner.of(at))
     radius = max(largest * (F64(people) / F64(most)).sqrt(), min(smallest_dot, largest / 2.0))
-    color = (fates.get(at) else Fate.stays).color
+    shown = fates.get(at) else Fate.stays
     office = impact.after.network.offices[trip.office].name
-    dots.push(
-      "<circle cx='{x}' cy='{y}' r='{rounded(radius)}' fill='{color}' fill-opacity='0.7'><title>{describe_people(people)} at {at.text()}, {trip.length} from {office}</title></circle>\n"
+    layers[shown.layer].push(
+      "<circle cx='{x}' cy='{y}' r='{rounded(radius)}' fill='{shown.color}' fill-opacity='0.7'><title>{describe_people(people)} at {at.text()}, {trip.length} from {office}</title></circle>\n"
     )
   }
 
+  var dots = List<Html>()
+  for layer in take layers { dots.append(layer) }
   (x, y) = view.pixel(Corner.of(worst.place.at))
   dots.push(worst_ring(x, y, largest_dot + 3.0))
   dots

@@ -13,6 +13,11 @@ pub spec fn people_at(point: Point, entries: [Entry]) -> Int {
   entries.sum(entry => if entry.at == point { entry.people } else { 0 })
 }
 
+// The claims don't call Area.has, so that a slip in it can't change them too.
+pub spec fn is_within(area: Area, point: Point) -> Bool {
+  not (point.x < area.west or point.x > area.east or point.y < area.south or point.y > area.north)
+}
+
 pub type Census {
   pub readonly area: Area,
   counts: Map<Point, People>,
@@ -20,7 +25,7 @@ pub type Census {
 }
   claim every point: Point { (@counts.get(point) else 0) == people_at(point, @entries) }
   claim @counts.values().sum() == @entries.sum(entry => entry.people)
-  claim every point, _ in @counts { @area.has(point) }
+  claim every point, _ in @counts { is_within(@area, point) }
 
 pub fn Census.new(area: Area) -> Census {
   claim result.area == area and result.entries == []
@@ -32,7 +37,8 @@ pub fn Census.add(edit self, entry: Entry) {
   claim @area == old @area
   claim @entries == if succeeds { old @entries + [entry] } else { old @entries }
   claim succeeds
-    == (@area.has(entry.at) and people_at(entry.at, old @entries) + entry.people <= max_people)
+    == (is_within(@area, entry.at)
+      and people_at(entry.at, old @entries) + entry.people <= max_people)
 
   if not @area.has(entry.at) { fail Refusal.outside_area }
   if entry.people > 0 {
@@ -54,7 +60,7 @@ pub fn Census.places(self) -> List<Place> {
 
   claim every i, place in result {
     place.people == people_at(place.at, @entries)
-      and @area.has(place.at)
+      and is_within(@area, place.at)
       and every earlier in 0..i { result[earlier].at != place.at }
   }
 

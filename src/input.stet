@@ -102,6 +102,11 @@ pub fn read_closure(name: Str, today: Network) -> Proposal {
       and names.key(today.offices[closed].name) == names.key(name)
   }
 
+  // Any office can be closed, unless it's the only one.
+  claim if today.closed is none and today.offices.size >= 2 {
+    succeeds == any office in today.offices { names.key(office.name) == names.key(name) }
+  }
+
   office = find_office(name, today) else fail BadInput { message: "no office has that name" }
   if not today.can_close(office) { fail BadInput { message: "it's the only office" } }
   :close(office)

@@ -7,6 +7,13 @@ SPEC.md is silent on these. Each says what the program does for now.
 - **Where is a new office listed?** Last, so it wins no ties.
 - **May an office stand outside the service area?** Yes, and it serves whatever is nearest to it
   inside. A population point outside the area is refused, since dropping it would change the total.
+- **Must each area of ties name every office in it?** It does, so the output grows with the cube of
+  the number of offices on one exact diagonal (README.md has figures). The alternative is to show
+  only where a region is tied, without saying with whom, which would be far smaller.
+- **Should touching pieces of one tie be joined?** They aren't: two offices at one site tie in up to
+  four pieces, whose areas add up rightly. Joining them would give one polygon for each area.
+- **Is the CSV output meant for Excel?** It's UTF-8 with no byte-order mark, which suits scripts. With
+  a mark, Excel would show accented names rightly, but some scripts would misread the first heading.
 
 ## Rules that must always hold
 1. Every population point belongs to one nearest open office, and a tie goes to the one listed first.
@@ -21,6 +28,7 @@ SPEC.md is silent on these. Each says what the program does for now.
 
 ## Other rules
 - The service area includes its edges, and has to have both width and height.
+- In a file, a whole number may end in a point and zeros, so 12.000 is twelve.
 - Rows for the same population point are added together. A point with no people is ignored.
 - Of several points that are equally badly served, the first populated one in the file is reported.
 - Office names are unique, not blank, and free of control characters. Spaces around them are dropped.

@@ -26,7 +26,8 @@ and a point has at most ten billion people.
 `--close NAME` and `--open NAME,X,Y` each make a proposal, which is compared by itself with today's
 offices. `report` and `moves` take several. `map` and `regions` show today, or one proposal.
 
-It exits with 2 for bad input, before printing anything, and with 3 if output is lost.
+It exits with 2 for bad input, before printing anything, and with 3 if output can't be written. A
+closed pipe, as with `| head`, ends it quietly with 141.
 
 ## Ties
 Two offices on an exact diagonal are equally near over whole areas. Such an area is part of the
@@ -34,7 +35,8 @@ region of the office listed first, and is also shown as a *tie*, with the other 
 office can also win a line with no width between two other regions, which is shown as a *spur*.
 
 1,200 offices and a million points take a second or two. Ties multiply if many offices share one
-diagonal: 300 on the same one make 56 MB of `regions`, and 1,000 make 2 GB.
+diagonal: 300 on the same one make 56 MB of `regions`, and 1,000 make 2 GB. That takes 3 GB of
+memory, or over 5 GB for `map`. `report` and `moves` aren't affected.
 
 ## What's proved
 These hold for any input, in every run that finishes. That a run doesn't crash is only tested.
@@ -48,8 +50,9 @@ These hold for any input, in every run that finishes. That a run doesn't crash i
 - Each point belongs to exactly one nearest open office, with ties going to the one listed first.
   That holds today and after each proposal.
 - Each region's population is that of its points, and they add up to the total.
-- A closure is of the office that it names. It reassigns all of that office's people and nobody
-  else, and shortens nobody's trip.
+- Any office can be closed, unless it's the only one, and a closure is of an office whose name
+  matches. Which names match, and that no two offices' do, is only tested.
+- A closure reassigns all of that office's people and nobody else, and shortens nobody's trip.
 - Opening an office moves people only to it, and only for a shorter trip.
 - A proposal's list of moves has just the points whose office changes, and its total extra travel is
   the change in everyone's travel.
@@ -71,7 +74,8 @@ point inside every one. The claims are at the top of src/regions.stet, and the p
   corner. So is each shape's figure for its area. They're compared with direct measurement for every
   layout of three offices on a small grid, and for generated ones. At the largest coordinates, shapes
   are probed at every corner and side, and compared with small layouts that have been enlarged.
-- Parsing the files and options, and passing each row on to be counted.
+- Parsing the files and options, keeping the offices in the file's order, which settles ties, and
+  passing each row on to be counted.
 - That each command shows the proposal that was asked for, and all printing and drawing. That
   includes the report's counts of people moved and traveling farther, its averages and ranges, and
   which of several equally bad points it names. On generated inputs, every line of `report` and every

@@ -28,7 +28,7 @@ SPEC.md is silent on these. Each says what the program does for now.
 
 ## Other rules
 - The service area includes its edges, and has to have both width and height.
-- In a file, a whole number may end in a point and zeros, so 12.000 is twelve.
+- In a file, 12.0 and 12.00 are read as 12. 12.000 is refused, since it might mean twelve thousand.
 - Rows for the same population point are added together. A point with no people is ignored.
 - Of several points that are equally badly served, the first populated one in the file is reported.
 - Office names are unique, not blank, and free of control characters. Spaces around them are dropped.

@@ -80,6 +80,18 @@ fn moves_between(before: [Trip], after: [Trip]) -> List<Move> {
   moves
 }
 
+// The longest new trip among those that grow, or the first listed of several.
+pub fn hardest_hit(moves: [Move]) -> Move? {
+  claim (result is none) == every move in moves { move.after.length <= move.before.length }
+  claim if result is some(hardest) {
+    moves.has(hardest) and hardest.after.length > hardest.before.length and every move in moves {
+      if move.after.length > move.before.length { move.after.length <= hardest.after.length }
+    }
+  }
+
+  moves.filter(move => move.extra_length() > 0).min_by(move => -move.after.length)
+}
+
 pub fn people_moved(moves: [Move]) -> i128 { moves.sum(move => i128(move.before.place.people)) }
 
 // The extra distance that these people travel between them.

@@ -26,3 +26,15 @@ test "an opening takes those who are nearer to it, and not those who tie" {
   expect extra_travel(impact.moves) == -80
   expect assess(today(), :open(Office { name: "Twin", at: Point { x: 10, y: 0 } })).moves == []
 }
+
+test "the hardest hit have the longest trip of those that grow, and are the first of equals" {
+  // The first place's trip grows most, and the second's is longest but doesn't grow.
+  places = places_at([(0, 0, 900), (5, 30, 1), (0, 4, 1), (-4, 0, 50)])
+  before = Coverage(network_at([(0, 0), (10, 0)]), places)
+  expect hardest_hit(assess(before, :close(0)).moves)?.after.place == places[2]
+}
+
+test "nobody is hardest hit by a closure that lengthens no trip" {
+  before = Coverage(network_at([(0, 0), (10, 0)]), places_at([(5, 0, 20)]))
+  expect hardest_hit(assess(before, :close(0)).moves) is none
+}

@@ -40,6 +40,7 @@ test "the report has today's regions, and then each proposal by itself" with sce
     Reassigned: 3,040 people
     Traveling farther: 3,040 people
     Extra travel: 24,080 in all, 7.92 on average, 2 to 8 each
+    Hardest hit: 3,000 people at (9, 0), 9 from West, up from 1
     Worst served: 3,000 people at (9, 0), 9 from West
 
     To    People  Extra travel  Serves today  Would serve
@@ -284,6 +285,16 @@ fn worst_served_line(sites: [Site], homes: [Home]) -> Text {
     + "{trip(sites, worst)} from {chosen(sites, worst).name}"
 }
 
+fn World.hardest_hit_lines(self) -> List<Text> {
+  World { sites, homes, after, .. } = self
+  farther = homes.filter(home => trip(after, home) > trip(sites, home))
+  home = worst_home(after, farther) else return []
+  [
+    "Hardest hit: {crowd(home.people)} at ({home.x}, {home.y}), "
+      + "{trip(after, home)} from {chosen(after, home).name}, up from {trip(sites, home)}",
+  ]
+}
+
 fn World.lines_for_today(self) -> List<Text> {
   World { sites, homes, .. } = self
   var lines: List<Text> = [
@@ -318,6 +329,9 @@ fn World.lines_for_proposal(self) -> List<Text> {
     "Traveling farther: {crowd(headcount(farther))}",
     "Extra travel: {extra} in all, {mean(extra, headcount(moved))} on average, "
       + "{extras[0]} to {extras[extras.size - 1]} each",
+  ]
+
+  lines += @hardest_hit_lines() + [
     worst_served_line(after, homes),
     "",
     "{heading} People Extra travel Serves today Would serve",

@@ -1,7 +1,7 @@
 // The report for people to read: today's regions, and then each proposal.
 import unicode
-import ./coverage { Coverage }
-import ./impact { Impact, Move, Proposal, extra_travel, people_moved }
+import ./coverage { Coverage, Trip }
+import ./impact { Impact, Move, Proposal, extra_travel, hardest_hit, people_moved }
 import ./numbers { average, with_commas }
 
 pub fn describe_today(today: Coverage) -> Text {
@@ -23,24 +23,42 @@ pub fn describe_today(today: Coverage) -> Text {
 
 pub fn describe_proposal(today: Coverage, proposal: Proposal, impact: Impact) -> Text {
   title = proposal.title(today.network)
-  worst_served = describe_worst_served(impact.after)
-  extra_lengths = impact.moves.map(move => move.extra_length())
-  (some(least), some(most)) = (extra_lengths.min(), extra_lengths.max())
-    else return "{title}\nReassigned: nobody\n{worst_served}\n"
+  if impact.moves.is_empty() {
+    return "{title}\nReassigned: nobody\n{describe_travel(impact)}\n"
+  }
 
-  moved = people_moved(impact.moves)
-  extra = extra_travel(impact.moves)
-  range = "{with_commas(least)} to {with_commas(most)}"
-  farther = people_moved(impact.moves.filter(move => move.extra_length() > 0))
   """
     {title}
-    Reassigned: {describe_people(moved)}
-    Traveling farther: {describe_people(farther)}
-    Extra travel: {with_commas(extra)} in all, {average(extra, moved)} on average, {range} each
-    {worst_served}
+    Reassigned: {describe_people(people_moved(impact.moves))}
+    Traveling farther: {describe_those(impact, move => move.extra_length() > 0)}
+    {describe_travel(impact)}
 
     {transfer_table(today, proposal, impact)}
     """
+}
+
+fn describe_those(impact: Impact, is_counted: fn(Move) -> Bool) -> Text {
+  describe_people(people_moved(impact.moves.filter(is_counted)))
+}
+
+// The lines on extra travel and the hardest hit, where there are any, and on the worst served.
+fn describe_travel(impact: Impact) -> Text {
+  var lines = List<Text>()
+  extra_lengths = impact.moves.map(move => move.extra_length())
+  if (extra_lengths.min(), extra_lengths.max()) is (some(least), some(most)) {
+    extra = extra_travel(impact.moves)
+    mean = average(extra, people_moved(impact.moves))
+    range = "{with_commas(least)} to {with_commas(most)}"
+    lines.push("Extra travel: {with_commas(extra)} in all, {mean} on average, {range} each")
+  }
+
+  if hardest_hit(impact.moves) is some(move) {
+    trip = describe_trip(move.after, impact.after)
+    lines.push("Hardest hit: {trip}, up from {move.before.length.with_commas()}")
+  }
+
+  lines.push(describe_worst_served(impact.after))
+  lines.join("\n")
 }
 
 // One row for each office that takes people from the closed office, or loses them to the new one.
@@ -72,9 +90,13 @@ fn other_office(move: Move, proposal: Proposal) -> Size {
 
 pub fn describe_worst_served(coverage: Coverage) -> Text {
   trip = coverage.worst_served() else return "Worst served: nobody lives in the area"
+  "Worst served: {describe_trip(trip, coverage)}"
+}
+
+fn describe_trip(trip: Trip, coverage: Coverage) -> Text {
   office = coverage.network.offices[trip.office]
   people = describe_people(trip.place.people)
-  "Worst served: {people} at {trip.place.at}, {trip.length.with_commas()} from {office.name}"
+  "{people} at {trip.place.at}, {trip.length.with_commas()} from {office.name}"
 }
 
 pub fn describe_people(count: i128) -> Text {

@@ -15,6 +15,7 @@ printf 'x,y,people\n%s,%s,10000000000\n' $edge $edge > people
 expect_text 'Extra travel: 40,000,000,000,000,000,000 in all, 4,000,000,000.00 on average'
 expect_text 'average, 4,000,000,000 to 4,000,000,000 each'
 expect_text '10,000,000,000 people at (1000000000, 1000000000), 4,000,000,000 from Far'
+expect_text 'Hardest hit: 10,000,000,000 people at (1000000000, 1000000000), 4,000,000,000 from Far, up from 0'
 "$PROGRAM" moves offices people --area $area --close Near > out
 expect_text '10000000000,Near,Far,0,4000000000,4000000000'
 "$PROGRAM" regions offices --area $area --close Near > out

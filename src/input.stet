@@ -103,7 +103,7 @@ pub fn read_closure(name: Str, today: Network) -> Proposal {
   }
 
   // Any office can be closed, unless it's the only one.
-  claim if today.closed is none and today.offices.size >= 2 {
+  claim if today.is_all_open() and today.offices.size >= 2 {
     succeeds == any office in today.offices { names.key(office.name) == names.key(name) }
   }
 

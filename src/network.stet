@@ -5,40 +5,80 @@ pub data Office { name: Text, at: Point }
 
 // An office is known by its position in `offices`. A closed one stays in the list, so that a
 // position means the same office before and after a proposal.
-pub type Network { pub readonly offices: List<Office>, pub readonly closed: Size? = none }
-  // At least one office is open.
-  claim @offices.size >= if @closed is none { 1 } else { 2 }
-  claim if @closed is some(office) { office < @offices.size }
+pub type Network { pub readonly offices: List<Office>, pub readonly closed: List<Bool> }
+  claim @closed.size == @offices.size
+  claim @closed.has(false)  // At least one office is open.
 
 // Returns none if there are no offices.
 pub fn Network.of(take offices: List<Office>) -> Network? {
   claim (result is none) == (old offices).is_empty()
-  claim if result is some(network) { network.offices == old offices and network.closed is none }
+  claim if result is some(network) { network.offices == old offices and network.is_all_open() }
 
-  if offices.is_empty() { none } else { Network { offices } }
+  if offices.is_empty() { return none }
+  Network { closed: List.filled(offices.size, false), offices }
 }
+
+pub fn Network.is_all_open(self) -> Bool { not @closed.has(true) }
 
 // One office can close, as long as another is left.
 pub fn Network.can_close(self, office: Int) -> Bool {
-  @closed is none and @offices.size >= 2 and 0 <= office < @offices.size
+  @is_all_open() and @offices.size >= 2 and 0 <= office < @offices.size
 }
 
 pub fn Network.closing(self, office: Size) -> Network {
   require @can_close(office)
-  claim result.offices == @offices and result.closed == office
+  claim result.offices == @offices
+  claim every other in 0..@offices.size { result.is_open(other) == (other != office) }
 
-  Network { offices: @offices, closed: office }
+  Network { offices: @offices, closed: List.filled_by(@offices.size, other => other == office) }
 }
 
 // The new office is listed last, so it wins no ties.
 pub fn Network.opening(self, office: Office) -> Network {
-  claim result.offices == @offices + [office] and result.closed == @closed
+  claim result.offices == @offices + [office] and result.closed == @closed + [false]
 
-  Network { offices: @offices + [office], closed: @closed }
+  Network { offices: @offices + [office], closed: @closed + [false] }
+}
+
+// What a plan does to one of today's offices.
+pub type Change = keep | close | move(Point)
+
+// Changes that all happen at once. There's one for each of today's offices, in the same order.
+pub data Plan { changes: List<Change>, openings: List<Office> }
+
+pub fn Network.can_follow(self, plan: Plan) -> Bool {
+  @is_all_open()
+    and plan.changes.size == @offices.size
+    and (plan.changes.any(change => change is not :close) or not plan.openings.is_empty())
+}
+
+// A moved office keeps its name and its place in the list, and new ones are listed last.
+pub fn Network.following(self, plan: Plan) -> Network {
+  require @can_follow(plan)
+  claim result.offices.size == @offices.size + plan.openings.size
+  claim every i, office in @offices {
+    match plan.changes[i] {
+      :keep => result.is_open(i) and result.offices[i] == office
+      :close => not result.is_open(i) and result.offices[i] == office
+      :move(site) =>
+        result.is_open(i) and result.offices[i].name == office.name and result.offices[i].at == site
+    }
+  }
+
+  claim every i, office in plan.openings {
+    result.is_open(@offices.size + i) and result.offices[@offices.size + i] == office
+  }
+
+  offices = List.filled_by(@offices.size, i => {
+    if plan.changes[i] is :move(at) { Office { ..@offices[i], at } } else { @offices[i] }
+  })
+
+  closed = plan.changes.map(change => change is :close) + List.filled(plan.openings.size, false)
+  Network { offices: offices + plan.openings, closed }
 }
 
 pub fn Network.is_open(self, office: Int) -> Bool {
-  0 <= office < @offices.size and @closed != office
+  0 <= office < @offices.size and not @closed[office]
 }
 
 // The office is open, no open office is nearer to the point, and none listed earlier is as near.
@@ -60,7 +100,7 @@ pub proof fn only_one_office_serves(network: Network, a: Int, b: Int, point: Poi
 pub fn Network.nearest(self, point: Point) -> Size {
   claim @serves(result, point)
 
-  var best: Size = if @closed == 0 { 1 } else { 0 }
+  var best: Size = @closed.find(false) else panic("some office is open")
   var shortest = distance(@offices[best].at, point)
   for index, office in @offices {
     invariant @is_open(best) and shortest == distance(@offices[best].at, point)
@@ -72,7 +112,7 @@ pub fn Network.nearest(self, point: Point) -> Size {
     }
 
     trip = distance(office.at, point)
-    if trip < shortest and @closed != index {
+    if trip < shortest and not @closed[index] {
       best = index
       shortest = trip
     }

@@ -12,3 +12,24 @@ test "a tie goes to the office listed first" {
 }
 
 test "there is no network without an office" { expect Network.of([]) is none }
+
+test "a moved office keeps its place in the list, and new ones come last" {
+  site = Point { x: 7, y: 7 }
+  plan = Plan {
+    changes: [:close, :move(site), :keep],
+    openings: [Office { name: "New", at: site }],
+  }
+
+  after = network_at([(0, 0), (1, 1), (7, 7)]).following(plan)
+  expect after.offices.map(office => "{office.name} at {office.at}")
+    == ["0,0 at (0, 0)", "1,1 at (7, 7)", "7,7 at (7, 7)", "New at (7, 7)"]
+  expect after.nearest(Point { x: 0, y: 0 }) == 1
+}
+
+test "a plan can close every office only if it opens one" {
+  today = network_at([(0, 0), (1, 1)])
+  expect not today.can_follow(Plan { changes: [:close, :close], openings: [] })
+
+  plan = Plan { changes: [:close, :close], openings: network_at([(9, 9)]).offices }
+  expect today.following(plan).nearest(Point { x: 0, y: 0 }) == 2
+}

@@ -190,9 +190,7 @@ fn draw_legend(impact: Impact, y: F64) -> Html {
     }
   }
 
-  if impact.after.network.closed is not none {
-    keys.push((former_outline(swatch), "former region"))
-  }
+  if not impact.after.network.is_all_open() { keys.push((former_outline(swatch), "former region")) }
 
   var entries = List<Html>(), x = margin + 9.0
   for (symbol, label) in keys {

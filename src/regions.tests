@@ -1,5 +1,6 @@
 import random
 import ./fixtures { Small, network_at }
+import ./network { Change, Plan }
 import ./grid { Coordinate, max_coordinate }
 
 const field = Area { west: 0, south: 0, east: 10, north: 10 }
@@ -92,7 +93,7 @@ fn nearest_offices(network: Network, probe: Probe) -> List<Size> {
   var nearest = List<Size>(), shortest = Int.max_value()
   for i, office in network.offices {
     blocks = (8 * office.at.x - probe.x).abs() + (8 * office.at.y - probe.y).abs()
-    if network.closed == i or blocks > shortest { continue }
+    if network.closed[i] or blocks > shortest { continue }
     if blocks < shortest { nearest.clear() }
     nearest.push(i)
     shortest = blocks
@@ -200,7 +201,7 @@ fn expect_exact(network: Network, area: Area) {
   all = regions(network, area)
   nearest = probes(area).group_by(probe => nearest_offices(network, probe))
   points = grid_points(area)
-  expect all.size == network.offices.size - (if network.closed is none { 0 } else { 1 })
+  expect all.size == network.closed.count(is_closed => not is_closed)
   for region in all {
     served = nearest.filter_map((offices, inside) => if offices[0] == region.office {
       inside
@@ -238,6 +239,20 @@ test "generated layouts are exact, with or without a closure" (positions: Positi
   }
 
   expect_exact(network, Area { west: -3, south: -4, east: 5, north: 3 })
+}
+
+test "generated layouts are exact with any number of offices closed" (
+  offices: List<(Small, Small, Bool)>,
+  opened: (Small, Small),
+) {
+  today = network_at([(0, 0)] + offices.map(((x, y, _)) => (Coordinate(x), Coordinate(y))))
+  var changes: List<Change> = [:close]
+  for (_, _, is_closed) in offices {
+    changes.push(if is_closed { :close } else { :keep })
+  }
+
+  plan = Plan { changes, openings: network_at([(opened.0, opened.1)]).offices }
+  expect_exact(today.following(plan), Area { west: -3, south: -4, east: 5, north: 3 })
 }
 
 test "wider layouts, whose regions have many sides, are exact" (seed: u64) {

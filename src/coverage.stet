@@ -1,6 +1,6 @@
 // Who uses which office, and how far they travel.
 import ./grid { Distance, Point, distance }
-import ./network { Network, Office }
+import ./network { Arrival, Network, Office, Plan }
 
 // More than live on Earth. The range keeps totals exact.
 pub const max_people = 10_000_000_000
@@ -44,8 +44,39 @@ pub spec fn have_same_places(a: [Trip], b: [Trip]) -> Bool {
   a.size == b.size and every i in 0..a.size { a[i].place == b[i].place }
 }
 
-// Only the closed office's people are looked up again. Coverage's claim shows that a fresh start
-// would give everyone else the same office too.
+// The shortest of this trip and those to the arrivals, with a tie going to the office listed first.
+fn Trip.or_better(self, arrivals: [Arrival]) -> Trip {
+  var best = self
+  for arrival in arrivals {
+    length = distance(arrival.at, @place.at)
+    if length < best.length or (length == best.length and arrival.office < best.office) {
+      best = Trip { place: @place, office: arrival.office, length }
+    }
+  }
+
+  best
+}
+
+// Only those whose office has closed or moved are looked up again. Everyone else just compares
+// their trip with the arrivals. Coverage's claim shows that a fresh start would give the same
+// offices.
+fn Coverage.under(self, network: Network) -> Coverage {
+  claim result.network == network and have_same_places(@trips, result.trips)
+
+  arrivals = network.arrivals(since: @network)
+  is_unchanged =
+    List.filled_by(@network.offices.size, i => network.is_unchanged(i, since: @network))
+  trips = @trips.map(trip => {
+    if is_unchanged[trip.office] {
+      trip.or_better(arrivals)
+    } else {
+      shortest_trip(network, trip.place)
+    }
+  })
+
+  Coverage { network, trips }
+}
+
 pub fn Coverage.after_closing(self, office: Size) -> Coverage {
   require @network.can_close(office)
   claim result.network == @network.closing(office) and have_same_places(@trips, result.trips)
@@ -57,12 +88,7 @@ pub fn Coverage.after_closing(self, office: Size) -> Coverage {
   // A closure never looks like a saving.
   claim every i, trip in @trips { result.trips[i].length >= trip.length }
 
-  network = @network.closing(office)
-  trips = @trips.map(trip => {
-    if trip.office == office { shortest_trip(network, trip.place) } else { trip }
-  })
-
-  Coverage { network, trips }
+  @under(@network.closing(office))
 }
 
 pub fn Coverage.after_opening(self, office: Office) -> Coverage {
@@ -73,12 +99,25 @@ pub fn Coverage.after_opening(self, office: Office) -> Coverage {
     trip == @trips[i] or (trip.office == @network.offices.size and trip.length < @trips[i].length)
   }
 
-  trips = @trips.map(trip => {
-    length = distance(office.at, trip.place.at)
-    if length < trip.length { Trip { ..trip, office: @network.offices.size, length } } else { trip }
-  })
+  @under(@network.opening(office))
+}
 
-  Coverage { network: @network.opening(office), trips }
+pub fn Coverage.after_plan(self, plan: Plan) -> Coverage {
+  require @network.can_follow(plan)
+  claim result.network == @network.following(plan) and have_same_places(@trips, result.trips)
+
+  // People whose office is left alone never travel farther, and go only to a new or moved office.
+  claim every i, trip in @trips {
+    if plan.changes[trip.office] is :keep {
+      after = result.trips[i]
+      after.length <= trip.length
+        and (after == trip
+          or after.office >= plan.changes.size
+          or plan.changes[after.office] is :move(_))
+    }
+  }
+
+  @under(@network.following(plan))
 }
 
 // The population of each office's region, in the order of the offices.

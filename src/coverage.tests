@@ -14,3 +14,19 @@ test "the worst-served point is the farthest, or the first of several" {
 test "nobody is worst served in an empty area" {
   expect Coverage(network_at([(0, 0)]), []).worst_served() is none
 }
+
+test "a moved office wins a tie with a later one, and a new office wins none" {
+  today = Coverage(network_at([(0, 9), (6, 0)]), places_at([(5, 0, 1), (7, 0, 1)]))
+  plan = Plan {
+    changes: [:move(Point { x: 4, y: 0 }), :keep],
+    openings: network_at([(8, 0)]).offices,
+  }
+
+  expect today.after_plan(plan).trips.map(trip => (trip.office, trip.length)) == [(0, 1), (1, 1)]
+}
+
+test "offices that close together don't take each other's people" {
+  today = Coverage(network_at([(0, 0), (1, 0), (9, 0)]), places_at([(0, 0, 5), (1, 0, 7)]))
+  plan = Plan { changes: [:close, :close, :keep], openings: [] }
+  expect today.after_plan(plan).populations() == [0, 0, 12]
+}

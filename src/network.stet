@@ -6,7 +6,7 @@ pub data Office { name: Text, at: Point }
 // An office is known by its position in `offices`. A closed one stays in the list, so that a
 // position means the same office before and after a proposal.
 pub type Network { pub readonly offices: List<Office>, pub readonly closed: List<Bool> }
-  claim @closed.size == @offices.size
+  where closed.size == offices.size
   claim @closed.has(false)  // At least one office is open.
 
 // Returns none if there are no offices.
@@ -81,6 +81,35 @@ pub fn Network.is_open(self, office: Int) -> Bool {
   0 <= office < @offices.size and not @closed[office]
 }
 
+// The office is open in both networks, and at the same site.
+pub fn Network.is_unchanged(self, office: Int, since: Network) -> Bool {
+  @is_open(office) and since.is_open(office) and @offices[office].at == since.offices[office].at
+}
+
+// An open office that's new, or at a new site.
+pub data Arrival { office: Size, at: Point }
+
+pub fn Network.arrivals(self, since: Network) -> List<Arrival> {
+  claim every arrival in result {
+    @is_open(arrival.office) and arrival.at == @offices[arrival.office].at
+  }
+
+  claim every office in 0..@offices.size {
+    if @is_open(office) and not @is_unchanged(office, since) {
+      any arrival in result { arrival.office == office }
+    }
+  }
+
+  var arrivals = List<Arrival>()
+  for office in 0..@offices.size {
+    if @is_open(office) and not @is_unchanged(office, since) {
+      arrivals.push(Arrival { office, at: @offices[office].at })
+    }
+  }
+
+  arrivals
+}
+
 // The office is open, no open office is nearer to the point, and none listed earlier is as near.
 pub spec fn Network.serves(self, office: Int, point: Point) -> Bool {
   @is_open(office) and every other in 0..@offices.size {
@@ -97,22 +126,24 @@ pub proof fn only_one_office_serves(network: Network, a: Int, b: Int, point: Poi
   claim a == b
 }
 
+// The compiler runs this on several points at once. A call before the loop would prevent that.
 pub fn Network.nearest(self, point: Point) -> Size {
   claim @serves(result, point)
 
-  var best: Size = @closed.find(false) else panic("some office is open")
-  var shortest = distance(@offices[best].at, point)
+  var best: Size = 0, shortest = Int.max_value()
   for index, office in @offices {
-    invariant @is_open(best) and shortest == distance(@offices[best].at, point)
-    invariant every other in 0..max(index, best) {
+    invariant shortest == Int.max_value()
+      or (best < index and @is_open(best) and shortest == distance(@offices[best].at, point))
+    invariant every other in 0..index {
       if @is_open(other) {
         other_trip = distance(@offices[other].at, point)
         if other < best { shortest < other_trip } else { shortest <= other_trip }
       }
     }
 
+    if @closed[index] { continue }
     trip = distance(office.at, point)
-    if trip < shortest and not @closed[index] {
+    if trip < shortest {
       best = index
       shortest = trip
     }

@@ -1,4 +1,4 @@
-// Reads the CSV files of offices and of population, and the proposals.
+// Reads the CSV files of offices, population and plans, and the other proposals.
 import csv
 import unicode
 import ./census { Census, Count, Entry }
@@ -6,15 +6,17 @@ import ./coverage { Place, max_people }
 import ./grid { Area, Coordinate, Point, read_coordinate }
 import ./impact { Proposal }
 import ./names
-import ./network { Network, Office }
+import ./network { Change, Network, Office, Plan }
 
 pub data BadInput { message: Text }
 
 data OfficeRow { name: Text, x: Coordinate, y: Coordinate }
 data PopulationRow { x: Coordinate, y: Coordinate, people: Count }
+data PlanRow { action: Text, name: Text, x: Coordinate?, y: Coordinate? }
 
 OfficeRow is csv.Csv
 PopulationRow is csv.Csv
+PlanRow is csv.Csv
 
 fn column_name(heading: Str) -> Text { unicode.trim(heading).lower_ascii() }
 
@@ -62,11 +64,14 @@ fn bad_line(line: Int, problem: Str) -> BadInput {
   BadInput { message: "{problem}, on line {line}" }
 }
 
+fn read_name(text: Str, line: Int) -> Text {
+  names.read(text) else fail bad_line(line, "the name is blank or has a control character")
+}
+
 pub fn read_offices(text: Str) -> Network {
   var offices = List<Office>(), keys = Set<Text>()
   each_row<OfficeRow>(text, (row, line) => {
-    name =
-      names.read(row.name) else fail bad_line(line, "the name is blank or has a control character")
+    name = read_name(row.name, line)
     if not keys.add(names.key(name)) { fail bad_line(line, "{name} is listed twice") }
     offices.push(Office { name, at: Point { x: row.x, y: row.y } })
   })
@@ -128,4 +133,46 @@ fn read_site(text: Str) -> Office? {
   (name, x) = rest.cut_last(',')
   at = Point { x: try read_coordinate(try x), y: try read_coordinate(try y) }
   Office { name: try names.read(name), at }
+}
+
+type Action = close | move | open
+
+fn PlanRow.site(self, line: Int) -> Point {
+  (some(x), some(y)) = (@x, @y) else fail bad_line(line, "a move or an opening needs an x and a y")
+  Point { x, y }
+}
+
+pub fn read_plan(text: Str, today: Network) -> Plan {
+  claim if succeeds { today.can_follow(result) }
+
+  var listed = Map<Text, Size>()
+  for i, office in today.offices { listed[names.key(office.name)] = i }
+
+  var plan = Plan { changes: List.filled(today.offices.size, Change.keep), openings: [] }
+  var named = Set<Text>()
+  each_row<PlanRow>(text, (row, line) => {
+    action = Action.from_name(unicode.trim(row.action).lower_ascii())
+      else fail bad_line(line, "the action must be close, move or open")
+    name = read_name(row.name, line)
+    key = names.key(name)
+    match (action, listed.get(key)) {
+      (:close, some(office)) => {
+        if (row.x, row.y) != (none, none) {
+          fail bad_line(line, "a closure's x and y must be blank")
+        }
+
+        plan.changes[office] = :close
+      }
+      (:move, some(office)) => plan.changes[office] = :move(row.site(line))
+      (:open, none) => plan.openings.push(Office { name, at: row.site(line) })
+      (:close | :move, none) => fail bad_line(line, "no office is named {name} today")
+      (:open, some(_)) => fail bad_line(line, "an office is already named {name}")
+    }
+
+    if not named.add(key) { fail bad_line(line, "{name} is in the plan twice") }
+  })
+
+  if named.is_empty() { fail BadInput { message: "the plan is empty" } }
+  if not today.can_follow(plan) { fail BadInput { message: "the plan leaves no office" } }
+  plan
 }

@@ -194,14 +194,74 @@ test "a bad population is refused" {
     == "a row has a different number of cells than the header, on line 2"
 }
 
+fn two_offices() -> Network { read_offices("name,x,y\nMill Road,0,0\nEast,9,0\n") }
+
+fn plan_problem(rows: Str) -> Text {
+  _ = read_plan("action,name,x,y\n{rows}", two_offices()) catch e { return e.message }
+  "none"
+}
+
+test "a plan is read like the other files, with its actions in any case" {
+  text =
+    "\u{feff}Y,note, Name ,ACTION,x,note\r\n2,,Zeta,Open,1.0,\r\n\r\n , , East,CLOSE\u{a0}, ,\r\n"
+      + "-4,?,Mill\u{a0}Road, move ,3,\r\n0,,\"east, A\",open,0,"
+  expect read_plan(text, two_offices()) == Plan {
+    changes: [:move(Point { x: 3, y: -4 }), :close],
+    openings: [
+      Office { name: "Zeta", at: Point { x: 1, y: 2 } },
+      Office { name: "east, A", at: Point { x: 0, y: 0 } },
+    ],
+  }
+}
+
+test "a bad row of a plan is refused with its line" {
+  (row, problem) = each(
+    ("shut,East,,", "the action must be close, move or open"),
+    (",East,,", "the action must be close, move or open"),
+    ("close,east,,", "no office is named east today"),
+    ("move,New,1,1", "no office is named New today"),
+    ("close,New,,", "no office is named New today"),
+    ("open,East\u{200b},1,1", "an office is already named East\u{200b}"),
+    ("open, ,1,1", "the name is blank or has a control character"),
+    ("open,a\u{1b}b,1,1", "the name is blank or has a control character"),
+    ("close,East,9,", "a closure's x and y must be blank"),
+    ("close,East,,0", "a closure's x and y must be blank"),
+    ("move,East,1,", "a move or an opening needs an x and a y"),
+    ("open,Other,,1", "a move or an opening needs an x and a y"),
+    ("move,East,0.5,1", "x: must be a whole number"),
+    ("open,Other,1,1000000001", "y: must be -1000000000 to 1000000000"),
+    ("close,East", "a row has a different number of cells than the header"),
+  )
+  expect plan_problem("open,New,5,5\n{row}") == "{problem}, on line 3"
+}
+
+test "a plan has one row for an office, however its name is typed" {
+  (first, second) = (each("close", "move"), each("close", "move"))
+  sites = [first, second].map(action => if action == "close" { "," } else { "1,1" })
+  expect plan_problem("{first},Mill Road,{sites[0]}\n{second},Mill  Road,{sites[1]}")
+    == "Mill  Road is in the plan twice, on line 3"
+  expect plan_problem("open,Caf\u{e9},1,1\nopen,Cafe\u{301},2,2")
+    == "Cafe\u{301} is in the plan twice, on line 3"
+  expect plan_problem("close,East,,\nopen,East,1,1") == "an office is already named East, on line 3"
+}
+
+test "a plan has to have a row, and leave an office" {
+  expect plan_problem(each("", "\n\n")) == "the plan is empty"
+  expect read_plan("", two_offices()) fails BadInput { message: "there's no column action" }
+  expect plan_problem("close,East,,\nclose,Mill Road,,") == "the plan leaves no office"
+  expect plan_problem("close,East,,\nclose,Mill Road,,\nopen,New,0,0") == "none"
+  expect plan_problem("move,East,9,0") == "none"
+}
+
 // Changes one byte of a valid input, or cuts the input there.
 test "damaged input is read or refused, and never hangs or panics" (position: u16, new_byte: u8?) {
-  var input = copy "name,x,y,people\n\"A, a\",-1,2,30\r\nB,0,9,0\n".bytes
+  var input = copy "name,x,y,people,action\n\"A, a\",-1,2,30,open\r\nEast,0,9,0,move\n".bytes
   index = Int(position) % input.size
   if new_byte is some(byte) { input[index] = byte } else { input.truncate(index) }
   text = input.utf8_lossy()
   tasks.isolated(limits: tasks.Limits { cpu: :total(1s), memory: 1 << 28 }, () => {
     _ = read_offices(text) catch BadInput(_) {}
     _ = read_population(text, area) catch BadInput(_) {}
+    _ = read_plan(text, two_offices()) catch BadInput(_) {}
   })
 }

@@ -272,7 +272,7 @@ fn crowd(count: Int) -> Text {
 fn mean(total: Int, count: Int) -> Text {
   if count == 0 { return "-" }
   hundredths = (200 * total.abs() + count) / (2 * count)
-  "{if total < 0 { "-" } else { "" }}{hundredths / 100}.{(hundredths % 100).zero_pad(2)}"
+  "{if total < 0 and hundredths > 0 { "-" } else { "" }}{hundredths / 100}.{(hundredths % 100).zero_pad(2)}"
 }
 
 fn worst_home(sites: [Site], homes: [Home]) -> Home? {

@@ -14,12 +14,13 @@ expect with_commas(40_000_000_000_000_000_000) == "40,000,000,000,000,000,000"
 // Rounds to two places, with a half away from zero. An average of nothing is a dash.
 pub fn average(total: i128, count: i128) -> Text {
   hundredths = (total.abs() * 100).div_round(count, :half_up) else return "-"
-  sign = if total < 0 { "-" } else { "" }
+  sign = if total < 0 and hundredths > 0 { "-" } else { "" }
   "{sign}{with_commas(hundredths / 100)}.{Int(hundredths % 100).zero_pad(2)}"
 }
 
 expect average(1, 8) == "0.13"
 expect average(-1, 8) == "-0.13"
+expect [average(-1, 200), average(-1, 201)] == ["-0.01", "0.00"]
 expect average(3000, 3) == "1,000.00"
 expect average(0, 0) == "-"
 

@@ -1,13 +1,14 @@
-// What a proposed closure or opening does to the people in the area.
+// What a proposed closure, opening or plan does to the people in the area.
 import ./coverage { Coverage, Trip, have_same_places }
-import ./network { Network, Office }
+import ./network { Network, Office, Plan }
 
-pub type Proposal = close(Size) | open(Office)
+pub type Proposal = close(Size) | open(Office) | plan(file: Text, Plan)
 
 pub fn Proposal.title(self, today: Network) -> Text {
   match self {
     :close(office) => "Close {today.offices[office].name}"
     :open(office) => "Open {office.name} at {office.at}"
+    :plan(file, _) => "Plan {file}"
   }
 }
 
@@ -16,20 +17,24 @@ pub fn Proposal.applied_to(self, today: Network) -> Network {
   match self {
     :close(office) => today.closing(office)
     :open(office) => today.opening(office)
+    :plan(_, plan) => today.following(plan)
   }
 }
 
-// One place's trip today, and its trip to another office under a proposal.
+// One place's trip today, and its trip under a proposal, which has another office or length.
 pub data Move { before: Trip, after: Trip }
 
 // How much farther each person travels. It's negative for a shorter trip.
 pub fn Move.extra_length(self) -> Int { @after.length - @before.length }
+
+pub fn Move.is_reassignment(self) -> Bool { @after.office != @before.office }
 
 pub data Impact { after: Coverage, moves: List<Move> }
 
 // Compares a proposal, by itself, with today's offices.
 pub fn assess(today: Coverage, proposal: Proposal) -> Impact {
   require if proposal is :close(office) { today.network.can_close(office) }
+  require if proposal is :plan(_, plan) { today.network.can_follow(plan) }
   claim result.after.network == proposal.applied_to(today.network)
   claim have_same_places(today.trips, result.after.trips)
   claim result.moves == changed_trips(today.trips, result.after.trips)
@@ -40,20 +45,29 @@ pub fn assess(today: Coverage, proposal: Proposal) -> Impact {
     every move in result.moves { move.before.office == office }
   }
 
+  // Only a plan can change a trip without changing its office.
+  claim if proposal is not :plan(_, _) {
+    every move in result.moves { move.is_reassignment() }
+  }
+
   after = match proposal {
     :close(office) => today.after_closing(office)
     :open(office) => today.after_opening(office)
+    :plan(_, plan) => today.after_plan(plan)
   }
 
   Impact { moves: moves_between(today.trips, after.trips), after }
 }
 
-// Each place whose office differs, once and in order.
+// Each place whose office or trip's length differs, once and in order.
 pub spec fn changed_trips(before: [Trip], after: [Trip]) -> [Move] {
   last = min(before.size, after.size) - 1
   if last < 0 { return [] }
   earlier = changed_trips(before[..last], after[..last])
-  if before[last].office == after[last].office { return earlier }
+  if before[last].office == after[last].office and before[last].length == after[last].length {
+    return earlier
+  }
+
   earlier + [Move { before: before[last], after: after[last] }]
 }
 
@@ -63,10 +77,6 @@ pub spec fn total_travel(trips: [Trip]) -> Int {
 
 fn moves_between(before: [Trip], after: [Trip]) -> List<Move> {
   proved require have_same_places(before, after)
-  proved require every i in 0..before.size {
-    if before[i].office == after[i].office { before[i].length == after[i].length }
-  }
-
   claim result == changed_trips(before, after)
   claim extra_travel(result) == total_travel(after) - total_travel(before)
 
@@ -74,7 +84,9 @@ fn moves_between(before: [Trip], after: [Trip]) -> List<Move> {
   for i, trip in before {
     invariant extra_travel(moves) == total_travel(after[..i]) - total_travel(before[..i])
 
-    if after[i].office != trip.office { moves.push(Move { before: trip, after: after[i] }) }
+    if after[i].office != trip.office or after[i].length != trip.length {
+      moves.push(Move { before: trip, after: after[i] })
+    }
   }
 
   moves
@@ -97,4 +109,26 @@ pub fn people_moved(moves: [Move]) -> i128 { moves.sum(move => i128(move.before.
 // The extra distance that these people travel between them.
 pub fn extra_travel(moves: [Move]) -> i128 {
   moves.sum(move => move.after.travel() - move.before.travel())
+}
+
+// An office's people today, those reassigned to it and from it, and its people afterward.
+pub data Tally { today: i128, gains: i128, losses: i128, after: i128 }
+
+// There's one for each office, including any that's closed or new.
+pub fn tallies(today: Coverage, impact: Impact) -> List<Tally> {
+  after = impact.after.populations()
+  var before = today.populations()
+  before.grow_to(after.size, 0)
+
+  var gains = List.filled(after.size, i128(0)), losses = List.filled(after.size, i128(0))
+  for move in impact.moves {
+    if move.is_reassignment() {
+      gains[move.after.office] += move.before.place.people
+      losses[move.before.office] += move.before.place.people
+    }
+  }
+
+  List.filled_by(after.size, i => {
+    Tally { today: before[i], gains: gains[i], losses: losses[i], after: after[i] }
+  })
 }

@@ -6,13 +6,14 @@ import ./coverage { Coverage }
 import ./grid { Area }
 import ./impact { Proposal }
 import ./input { BadInput }
+import ./names
 import ./network { Network }
 import ./picture
 import ./regions
 import ./report
 import ./sheets
 
-// Finds each office's region under city-block distance, and who moves if an office closes or opens.
+// Finds each office's region under city-block distance, and who is affected if offices change.
 data Options {
   area: Area,  // the service area
   proposals: List<Request>,
@@ -20,17 +21,21 @@ data Options {
 }
 
 type Request =
-  | close(Text)  // propose closing an office
-  | open(Text)   // propose a new office
+  | close(Text)     // propose closing an office
+  | open(Text)      // propose a new office
+  | plan(cli.File)  // propose a CSV file of closures, openings and moves, all at once
 
 type Command =
   | report(offices: cli.File, population: cli.File)  // sum up today's regions and each proposal
-  | moves(offices: cli.File, population: cli.File)   // list who is reassigned, as CSV
+  | moves(offices: cli.File, population: cli.File)   // list who is affected, as CSV
   | regions(offices: cli.File)                       // list the polygons and ties, as CSV
   | map(offices: cli.File, population: cli.File)     // draw the regions and people, as SVG
 
 Options is cli.Cli { area as "--area WEST,SOUTH,EAST,NORTH", command as "COMMAND" }
-Request is cli.Cli { close as "--close NAME", open as "--open NAME,X,Y" }
+
+Request is cli.Cli {
+  close as "--close NAME", open as "--open NAME,X,Y", plan as "--plan FILE"
+}
 
 fn read_file<T: Owned>(file: cli.File, parse: fn(Str) -> T fails BadInput) -> T {
   text = io.read_text(file.path()) catch e { fail BadInput { message: "{e.unquoted()}" } }
@@ -44,6 +49,15 @@ fn read_proposal(request: Request, today: Network) -> Proposal {
     }
     :open(site) => input.read_opening(site, today) catch e {
       fail BadInput { message: "--open {site}: {e.message}" }
+    }
+    :plan(file) => {
+      if not names.is_fit(file.text()) {
+        fail BadInput {
+          message: "--plan {file.text()}: the name is blank or has a control character",
+        }
+      }
+
+      :plan(file.text(), read_file(file, text => input.read_plan(text, today)))
     }
   }
 }
@@ -77,7 +91,7 @@ fn print_report(today: Coverage, options: Options, print: fn([u8]) fails io.Erro
 fn print_moves(today: Coverage, options: Options, print: fn([u8]) fails io.Error) {
   proposals = read_proposals(options, today.network)
   if proposals.is_empty() {
-    fail BadInput { message: "moves needs a --close or an --open" }
+    fail BadInput { message: "moves needs a --close, an --open or a --plan" }
   }
 
   print(sheets.moves_header)

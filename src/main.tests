@@ -77,13 +77,17 @@ test "moves lists each reassigned point under each proposal" with scenarios {
 
   with_tool(() => {
     expect run_command("moves {inputs} --close West --open =New,18,7") == printed(expected)
-    expect run_command("moves {inputs}") == refused("moves needs a --close or an --open")
+    expect run_command("moves {inputs}") == refused("moves needs a --close, an --open or a --plan")
   })
 }
 
 test "any number of proposals give the reports that they'd give alone" with scenarios {
-  options = ["--close Mid", "--open A,5,5", "--close West", "--open A,9,1", "--close Mid"]
+  options = [
+    "--close Mid", "--open A,5,5", "--plan plan", "--close West", "--open A,9,1", "--plan plan",
+    "--close Mid",
+  ]
   with_tool(() => {
+    write_file("plan", "action,name,x,y\nclose,Mid,,\nopen,A,9,9\nmove,West,4,0\n")
     today = run_command("report {inputs}").stdout
     alone =
       options.map(option => copy run_command("report {inputs} {option}").stdout.trim_prefix(today))
@@ -187,6 +191,198 @@ test "a reader that goes away ends the tool with 141" with scenarios {
     process = start_command("report {inputs}")
     process.close_output()
     expect process.wait_for_exit(1m) == 141
+  })
+}
+
+// The cases from the ticket on plans.
+const review = "offices.csv population.csv --area 0,0,20,10"
+const review_today = """
+  Today
+  Worst served: 1 person at (20, 10), 7 from East
+
+  Office  Position  People  Average trip
+  West    (2, 5)       140          2.00
+  Center  (6, 5)     1,230          1.12
+  East    (18, 5)        1          7.00
+  Total              1,371          1.22
+  """
+
+fn with_review(scene: fn()) {
+  with_tool(() => {
+    write_file("offices.csv", "name,x,y\nWest,2,5\nCenter,6,5\nEast,18,5\n")
+    write_file("population.csv", "x,y,people\n0,5,100\n4,5,40\n7,5,1200\n12,5,30\n20,10,1\n")
+    scene()
+  })
+}
+
+test "a plan's closures happen together" with scenarios {
+  expected = """
+    Close West
+    Reassigned: 140 people
+    Traveling farther: 100 people
+    Extra travel: 400 in all, 2.86 on average, 0 to 4 each
+    Hardest hit: 100 people at (0, 5), 6 from Center, up from 2
+    Worst served: 1 person at (20, 10), 7 from East
+
+    To      People  Extra travel  Serves today  Would serve
+    Center     140           400         1,230        1,370
+
+    Plan both.csv
+    Reassigned: 1,370 people
+    Same office, different trip: nobody
+    Traveling farther: 1,340 people
+    Traveling less: nobody
+    Extra travel: 14,080 in all, 10.28 on average, 0 to 16 each
+    Hardest hit: 100 people at (0, 5), 18 from East, up from 2
+    Worst served: 100 people at (0, 5), 18 from East
+
+    Office  Change  Serves today  Gains  Loses  Would serve
+    West    closes           140      0    140            0
+    Center  closes         1,230      0  1,230            0
+    East                       1  1,370      0        1,371
+    """
+
+  with_review(() => {
+    write_file("both.csv", "action,name,x,y\nclose,West,,\nclose,Center,,\n")
+    expect run_command("report {review} --close West --plan both.csv")
+      == printed("{review_today}\n\n{expected}")
+  })
+}
+
+test "a plan can open, move and close offices" with scenarios {
+  expected = """
+    Plan mixed.csv
+    Reassigned: 1 person
+    Same office, different trip: 1,230 people
+    Traveling farther: 1,200 people
+    Traveling less: 31 people
+    Extra travel: 1,105 in all, 0.90 on average, -5 to 1 each
+    Hardest hit: 1,200 people at (7, 5), 2 from Center, up from 1
+    Worst served: 30 people at (12, 5), 3 from Center
+
+    Office  Change            Serves today  Gains  Loses  Would serve
+    Center  moves to (9, 5)          1,230      0      0        1,230
+    East    closes                       1      0      1            0
+    Harbor  opens at (20, 8)             0      1      0            1
+    """
+
+  with_review(() => {
+    write_file("mixed.csv", "action,name,x,y\nopen,Harbor,20,8\nmove,Center,9,5\nclose,East,,\n")
+    expect run_command("report {review} --plan mixed.csv")
+      == printed("{review_today}\n\n{expected}")
+  })
+}
+
+test "moves lists a point that keeps its office, if its trip changes" with scenarios {
+  expected = """
+    proposal,x,y,people,from,to,trip_before,trip_after,extra
+    Plan shift.csv,0,5,100,West,West,2,4,2
+    Plan shift.csv,5,5,40,Center,West,1,1,0
+    """
+
+  with_review(() => {
+    write_file("population.csv", "x,y,people\n0,5,100\n3,7,9\n5,5,40\n7,5,1200\n12,5,30\n")
+    write_file("shift.csv", "action,name,x,y\nmove,West,4,5\n")
+    expect run_command("moves {review} --plan shift.csv --close East") == printed(expected)
+  })
+}
+
+test "a plan can replace every office" with scenarios {
+  expected = """
+    Today
+    Worst served: 3 people at (0, 5), 10 from Old
+
+    Office  Position  People  Average trip
+    Old     (10, 5)       12          6.42
+    Total                 12          6.42
+
+    Plan split.csv
+    Reassigned: 12 people
+    Same office, different trip: nobody
+    Traveling farther: 7 people
+    Traveling less: 5 people
+    Extra travel: 10 in all, 0.83 on average, -5 to 5 each
+    Hardest hit: 7 people at (10, 0), 10 from Zeta, up from 5
+    Worst served: 7 people at (10, 0), 10 from Zeta
+
+    Office  Change            Serves today  Gains  Loses  Would serve
+    Old     closes                      12      0     12            0
+    Zeta    opens at (15, 5)             0      9      0            9
+    Alpha   opens at (5, 5)              0      3      0            3
+    """
+
+  with_review(() => {
+    write_file("offices.csv", "name,x,y\nOld,10,5\n")
+    write_file("population.csv", "x,y,people\n10,0,7\n16,5,2\n0,5,3\n")
+    write_file("split.csv", "action,name,x,y\nopen,Zeta,15,5\nclose,Old,,\nopen,Alpha,5,5\n")
+    expect run_command("report {review} --plan split.csv") == printed(expected)
+  })
+}
+
+test "a plan that affects nobody still has its counts and its table" with scenarios {
+  expected = """
+    Plan idle.csv
+    Reassigned: nobody
+    Same office, different trip: nobody
+    Traveling farther: nobody
+    Traveling less: nobody
+    Worst served: 1 person at (20, 10), 7 from East
+
+    Office  Change            Serves today  Gains  Loses  Would serve
+    East    moves to (18, 5)             1      0      0            1
+    Annex   opens at (6, 5)              0      0      0            0
+    """
+
+  with_review(() => {
+    write_file("idle.csv", "action,name,x,y\nmove,East,18,5\nopen,Annex,6,5\n")
+    expect run_command("report {review} --plan idle.csv") == printed("{review_today}\n\n{expected}")
+  })
+}
+
+test "regions shows the offices that a plan leaves" with scenarios {
+  expected = """
+    kind,office,tied_with,area,wkt
+    region,West,,154,"POLYGON ((0 0, 20 0, 20 1, 18 1, 14 5, 14 10, 0 10, 0 0))"
+    tie,West,East,70,"POLYGON ((0 5, 14 5, 14 10, 0 10, 0 5))"
+    tie,West,East,2,"POLYGON ((18 0, 20 0, 20 1, 18 1, 18 0))"
+    region,East,,46,"POLYGON ((18 1, 20 1, 20 10, 14 10, 14 5, 18 1))"
+    """
+
+  with_review(() => {
+    write_file("shift.csv", "action,name,x,y\nclose,Center,,\nmove,West,14,1\n")
+    expect run_command("regions offices.csv --area 0,0,20,10 --plan shift.csv") == printed(expected)
+  })
+}
+
+test "a bad plan is refused before anything is printed" with scenarios {
+  with_review(() => {
+    write_file("twice.csv", "action,name,x,y\nmove,West,3,5\nclose,West,,\n")
+    expect run_command("report {review} --plan twice.csv")
+      == refused("twice.csv: West is in the plan twice, on line 3")
+    write_file("none.csv", "action,name,x,y\nclose,West,,\nclose,Center,,\nclose,East,,\n")
+    expect run_command("moves {review} --close West --plan none.csv")
+      == refused("none.csv: the plan leaves no office")
+    expect run_command("report {review} --plan missing.csv")
+      == refused("missing.csv: no such file or folder")
+
+    write_file("good.csv", "action,name,x,y\nclose,West,,\n")
+    command = each("map {review}", "regions offices.csv --area 0,0,20,10")
+    expect run_command("{command} --plan good.csv {each("--plan good.csv", "--close East")}")
+      == refused("this command shows one proposal at a time")
+  })
+}
+
+test "a plan's title is its file as typed, which has to be fit for a name" with scenarios {
+  with_tool(() => {
+    write_file(" A, b", "action,name,x,y\nclose,Mid,,\n")
+    expect run_command("report {inputs} --plan ' A, b'").stdout.contains("\nPlan  A, b\n")
+    expect run_command("moves {inputs} --plan './ A, b'").stdout.contains("\n\"Plan ./ A, b\",")
+    for file in [" ", "\u{200b}", "a\u{1b}b", "a\n", "\ta"] {
+      write_file(file, "action,name,x,y\nclose,Mid,,\n")
+      outcome = run_command("report {inputs} --plan '{file}'")
+      expect outcome.exit_code == 2 and outcome.stdout == ""
+      expect outcome.stderr.ends_with("the name is blank or has a control character\n")
+    }
   })
 }
 

@@ -1,12 +1,16 @@
 // Offices' names: which are allowed, when two are the same, and how several are listed.
 import unicode
 
-// Drops the spaces around a name. Names are printed as they are, so it returns none for one that
-// shows nothing, or that could disturb a terminal or an SVG file.
+// Drops the spaces around a name. It returns none if what's left isn't fit.
 pub fn read(text: Str) -> Text? {
   name = unicode.trim(text)
+  if is_fit(name) { name } else { none }
+}
+
+// Names are printed as they are, so one mustn't show nothing, or disturb a terminal or an SVG file.
+pub fn is_fit(name: Str) -> Bool {
   is_unsafe = name.char_list().any(c => c.is_unsafe_to_print() or c is '\u{fffe}' | '\u{ffff}')
-  if is_unsafe or key(name).is_empty() { none } else { name }
+  not is_unsafe and not key(name).is_empty()
 }
 
 // Two names are the same if their keys are. Case counts, but invisible characters don't, and nor

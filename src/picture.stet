@@ -65,7 +65,7 @@ pub fn draw_today(today: Coverage, area: Area) -> Text {
 pub fn draw_proposal(today: Coverage, proposal: Proposal, area: Area) -> Text {
   former: Polygon? = match proposal {
     :close(office) => regions.region(today.network, office, area).outline
-    :open(_) => none
+    :open(_) | :plan(_, _) => none
   }
 
   draw(proposal.title(today.network), impact.assess(today, proposal), former, View(area))

@@ -1,7 +1,8 @@
 // The report for people to read: today's regions, and then each proposal.
 import unicode
 import ./coverage { Coverage, Trip }
-import ./impact { Impact, Move, Proposal, extra_travel, hardest_hit, people_moved }
+import ./impact { Impact, Move, Proposal, extra_travel, hardest_hit, people_moved, tallies }
+import ./network { Plan }
 import ./numbers { average, with_commas }
 
 pub fn describe_today(today: Coverage) -> Text {
@@ -22,18 +23,42 @@ pub fn describe_today(today: Coverage) -> Text {
 }
 
 pub fn describe_proposal(today: Coverage, proposal: Proposal, impact: Impact) -> Text {
-  title = proposal.title(today.network)
-  if impact.moves.is_empty() {
-    return "{title}\nReassigned: nobody\n{describe_travel(impact)}\n"
+  details = match proposal {
+    :close(_) => describe_change(today, impact, "To", move => move.after.office)
+    :open(_) => describe_change(today, impact, "From", move => move.before.office)
+    :plan(_, plan) => describe_plan(today, impact, plan)
   }
 
+  "{proposal.title(today.network)}\n{details}"
+}
+
+// A single closure or opening. The heading is that of its table's column of other offices.
+fn describe_change(
+  today: Coverage,
+  impact: Impact,
+  heading: Str,
+  other_office: fn(Move) -> Size,
+) -> Text {
+  if impact.moves.is_empty() { return "Reassigned: nobody\n{describe_travel(impact)}\n" }
+
   """
-    {title}
     Reassigned: {describe_people(people_moved(impact.moves))}
     Traveling farther: {describe_those(impact, move => move.extra_length() > 0)}
     {describe_travel(impact)}
 
-    {transfer_table(today, proposal, impact)}
+    {transfer_table(today, impact, heading, other_office)}
+    """
+}
+
+fn describe_plan(today: Coverage, impact: Impact, plan: Plan) -> Text {
+  """
+    Reassigned: {describe_those(impact, move => move.is_reassignment())}
+    Same office, different trip: {describe_those(impact, move => not move.is_reassignment())}
+    Traveling farther: {describe_those(impact, move => move.extra_length() > 0)}
+    Traveling less: {describe_those(impact, move => move.extra_length() < 0)}
+    {describe_travel(impact)}
+
+    {plan_table(today, impact, plan)}
     """
 }
 
@@ -62,13 +87,13 @@ fn describe_travel(impact: Impact) -> Text {
 }
 
 // One row for each office that takes people from the closed office, or loses them to the new one.
-fn transfer_table(today: Coverage, proposal: Proposal, impact: Impact) -> Text {
-  heading = match proposal {
-    :close(_) => "To"
-    :open(_) => "From"
-  }
-
-  transfers = impact.moves.group_by(move => other_office(move, proposal))
+fn transfer_table(
+  today: Coverage,
+  impact: Impact,
+  heading: Str,
+  other_office: fn(Move) -> Size,
+) -> Text {
+  transfers = impact.moves.group_by(other_office)
   before = today.populations()
   after = impact.after.populations()
   var rows: List<List<Text>> = [[heading, "People", "Extra travel", "Serves today", "Would serve"]]
@@ -81,11 +106,26 @@ fn transfer_table(today: Coverage, proposal: Proposal, impact: Impact) -> Text {
   unicode.format_table(rows, [:left, :right, :right, :right, :right])
 }
 
-fn other_office(move: Move, proposal: Proposal) -> Size {
-  match proposal {
-    :close(_) => move.after.office
-    :open(_) => move.before.office
+// One row for each office that the plan names, or that gains or loses people.
+fn plan_table(today: Coverage, impact: Impact, plan: Plan) -> Text {
+  var rows: List<List<Text>> = [
+    ["Office", "Change", "Serves today", "Gains", "Loses", "Would serve"],
+  ]
+  for i, tally in tallies(today, impact) {
+    office = impact.after.network.offices[i]
+    change: Text = match plan.changes.get(i) {
+      some(:keep) => ""
+      some(:close) => "closes"
+      some(:move(site)) => "moves to {site}"
+      none => "opens at {office.at}"
+    }
+
+    if change.is_empty() and tally.gains == 0 and tally.losses == 0 { continue }
+    figures = [tally.today, tally.gains, tally.losses, tally.after]
+    rows.push([office.name, change] + figures.map(with_commas))
   }
+
+  unicode.format_table(rows, [:left, :left, :right, :right, :right, :right])
 }
 
 pub fn describe_worst_served(coverage: Coverage) -> Text {

@@ -12,7 +12,7 @@ fn new_sheet() -> csv.Writer { csv.Writer.for_people(',', line_ending: :lf) }
 
 pub const moves_header = "proposal,x,y,people,from,to,trip_before,trip_after,extra\n"
 
-// One row for each point that the proposal reassigns.
+// One row for each point that the proposal affects.
 pub fn move_rows(title: Str, impact: Impact) -> Text {
   offices = impact.after.network.offices
   var sheet = new_sheet()

@@ -409,7 +409,9 @@ fn travel(sites: [Site], homes: [Home]) -> Int {
   homes.sum(home => home.people * trip(sites, home))
 }
 
-type Change = close(u8) | open(Small, Small)
+type Change = close(u8) | open(Small, Small) | plan(Steps)
+type Step = close(u8) | move(u8, Small, Small) | stay(u8) | open(Small, Small)
+type Steps = List<Step> where it.size >= 1
 type Rows = List<(Small, Small, u8)>
 
 // A small world with one proposal, and the offices that it would leave.
@@ -420,6 +422,42 @@ data World {
   option: Text,
   title: Text,
   after: List<Site>,
+  plan: Map<Text, PlanLine>,  // By office, in the file's order. It's empty for other proposals.
+}
+
+// A row of a plan's file, and what the report's table should say of it.
+data PlanLine { row: Text, change: Text }
+
+// Edits the list by hand, a step at a time. A step that the plan's file couldn't have is left out.
+fn follow(sites: [Site], steps: [Step], edit plan: Map<Text, PlanLine>) -> List<Site> {
+  var after = copy sites
+  for i, step in steps {
+    site = match step {
+      :close(choice) | :stay(choice) => sites[Int(choice) % sites.size]
+      :move(choice, x, y) => Site { name: sites[Int(choice) % sites.size].name, x, y }
+      :open(x, y) => Site { name: "N{steps.size - i}", x, y }
+    }
+
+    Site { name, x, y } = site
+    if plan.has(name) { continue }
+    plan[name] = match step {
+      :close(_) => {
+        after.retain(other => other.name != name)
+        PlanLine { row: "close,{name},,", change: "closes" }
+      }
+      :move(_, _, _) | :stay(_) => {
+        after = after.map(other => if other.name == name { site } else { other })
+        PlanLine { row: "move,{name},{x},{y}", change: "moves to ({x}, {y})" }
+      }
+      :open(_, _) => {
+        after.push(site)
+        PlanLine { row: "open,{name},{x},{y}", change: "opens at ({x}, {y})" }
+      }
+    }
+  }
+
+  // A plan that leaves no office is refused, so this one goes on to replace them all.
+  if after.is_empty() { follow([], [:open(1, 2)], edit plan) } else { after }
 }
 
 fn World.new(positions: [(Small, Small)], rows: Rows, change: Change) -> World {
@@ -431,6 +469,7 @@ fn World.new(positions: [(Small, Small)], rows: Rows, change: Change) -> World {
   }
 
   homes = people.map((at, count) => Home { x: at.0, y: at.1, people: count })
+  var plan = Map<Text, PlanLine>()
   (option, title, after) = match change {
     :close(choice) => {
       name = sites[Int(choice) % sites.size].name
@@ -438,10 +477,17 @@ fn World.new(positions: [(Small, Small)], rows: Rows, change: Change) -> World {
     }
     :open(x, y) =>
       ("--open New,{x},{y}", "Open New at ({x}, {y})", sites + [Site { name: "New", x, y }])
+    :plan(steps) => ("--plan plan", "Plan plan", follow(sites, steps, edit plan))
   }
 
-  World { sites, rows, homes, option, title, after }
+  World { sites, rows, homes, option, title, after, plan }
 }
+
+fn World.is_reassigned(self, home: Home) -> Bool {
+  chosen(@sites, home).name != chosen(@after, home).name
+}
+
+fn World.extra(self, home: Home) -> Int { trip(@after, home) - trip(@sites, home) }
 
 // The area isn't square or centered, so that swapping x and y would show.
 const world_area = Area { west: -4, south: -5, east: 6, north: 4 }
@@ -452,6 +498,7 @@ fn World.run(self, command: Str) -> Text {
     "name,x,y\n" + @sites.map(site => "{site.name},{site.x},{site.y}\n").join(""),
   )
   write_file("people", "x,y,people\n" + @rows.map(((x, y, count)) => "{x},{y},{count}\n").join(""))
+  write_file("plan", "action,name,x,y\n" + @plan.map((_, line) => "{line.row}\n").join(""))
   outcome = run_command("{command} --area {world_area} {@option}")
   expect outcome.exit_code == 0
   outcome.stdout
@@ -508,7 +555,49 @@ fn World.lines_for_today(self) -> List<Text> {
   lines + ["Total {headcount(homes)} {mean(travel(sites, homes), headcount(homes))}"]
 }
 
+fn World.lines_for_plan(self) -> List<Text> {
+  World { sites, homes, after, .. } = self
+  reassigned = homes.filter(home => @is_reassigned(home))
+  staying = homes.filter(home => not @is_reassigned(home) and @extra(home) != 0)
+  var lines: List<Text> = [
+    @title,
+    "Reassigned: {crowd(headcount(reassigned))}",
+    "Same office, different trip: {crowd(headcount(staying))}",
+    "Traveling farther: {crowd(headcount(homes.filter(home => @extra(home) > 0)))}",
+    "Traveling less: {crowd(headcount(homes.filter(home => @extra(home) < 0)))}",
+  ]
+
+  affected = reassigned + staying
+  if not affected.is_empty() {
+    extra = travel(after, homes) - travel(sites, homes)
+    extras = affected.map(home => @extra(home)).sorted()
+    lines.push(
+      "Extra travel: {extra} in all, {mean(extra, headcount(affected))} on average, "
+        + "{extras[0]} to {extras[extras.size - 1]} each"
+    )
+  }
+
+  lines += @hardest_hit_lines()
+  lines += [
+    worst_served_line(after, homes),
+    "",
+    "Office Change Serves today Gains Loses Would serve",
+  ]
+  for name in Set.of((sites + after).map(site => site.name)) {
+    (gains, losses) = (served(after, name, reassigned), served(sites, name, reassigned))
+    if not @plan.has(name) and gains + losses == 0 { continue }
+    lines.push(
+      "{name} {@plan.get(name)?.change else ""} {served(sites, name, homes)} {gains} {losses} "
+        + "{served(after, name, homes)}"
+    )
+  }
+
+  lines
+}
+
 fn World.lines_for_proposal(self) -> List<Text> {
+  if not @plan.is_empty() { return @lines_for_plan() }
+
   World { sites, homes, after, .. } = self
   moved = homes.filter(home => chosen(sites, home) != chosen(after, home))
   if moved.is_empty() {
@@ -564,6 +653,17 @@ test "every line of the report matches the model" (positions: Positions, rows: R
   World(positions, rows, change).expect_report()
 }
 
+test "a plan for a single office matches the model" (at: (Small, Small), rows: Rows, steps: Steps)
+    with scenarios {
+  World([at], rows, :plan(steps)).expect_report()
+}
+
+test "savings that nearly cancel the costs average 0.00" with scenarios {
+  world = World([(0, 0)], [(-2, 0, 200), (2, 0, 201)], :plan([:move(0, 1, 0)]))
+  expect world.lines_for_plan()[5] == "Extra travel: -1 in all, 0.00 on average, -1 to 1 each"
+  world.expect_report()
+}
+
 test "a trip that grows by 1 is farther, and one that stays as long isn't" with scenarios {
   world = World([(0, 0), (3, 0), (-2, 0)], [(1, 0, 10), (-1, 0, 200), (0, 0, 3)], :close(0))
   expect world.lines_for_proposal()[1..4] == [
@@ -582,7 +682,7 @@ test "the list of moves matches the model" (positions: Positions, rows: Rows, ch
   for home in world.homes {
     (from, to) = (chosen(world.sites, home), chosen(world.after, home))
     (before, after) = (blocks(from, home), blocks(to, home))
-    if from == to { continue }
+    if from.name == to.name and before == after { continue }
     expected.push(
       "{home.x},{home.y},{home.people},{from.name},{to.name},{before},{after},{after - before}"
     )
@@ -719,8 +819,11 @@ fn World.marks_for_ground(self) -> List<Text> {
     for spur in region.spurs { spurs += [name, "spur {in_pixels([spur.from, spur.to])}"] }
   }
 
-  closed = regions_of(@sites).filter(region => not @after.has(@sites[region.office]))
-  former = closed.filter_map(region => region.outline)
+  changed = regions_of(@sites).filter(region => {
+    not @after.has(@sites[region.office]) or @plan.has(@sites[region.office].name)
+  })
+
+  former = changed.filter_map(region => region.outline)
   ground + spurs + former.map(outline => "former {in_pixels(outline.corners)}")
 }
 
@@ -728,7 +831,7 @@ fn World.marks_for_people(self) -> List<Text> {
   World { sites, homes, after, .. } = self
   var dots = List<Text>()
   bottom_first = homes.sorted_by(home => {
-    (chosen(after, home) != chosen(sites, home), trip(after, home) > trip(sites, home))
+    (@is_reassigned(home) or @extra(home) != 0, @extra(home) > 0)
   })
 
   for home in bottom_first {
@@ -736,7 +839,7 @@ fn World.marks_for_people(self) -> List<Text> {
     color = match (length - trip(sites, home)).sign() {
       1 => "#d1352b"
       -1 => "#1568c4"
-      else => if office == chosen(sites, home) { "#5b6570" } else { "#9a6a00" }
+      else => if @is_reassigned(home) { "#9a6a00" } else { "#5b6570" }
     }
 
     dots.push("circle {pixel(home.x, home.y)} {color}")
@@ -752,7 +855,15 @@ fn World.expect_map(self) {
     [@title, worst_served_line(@after, @homes)] + @marks_for_ground() + @marks_for_people()
   for site in @sites + @after.filter(site => not @sites.has(site)) {
     expected.push("office translate({pixel(site.x, site.y).replace(",", " ")})")
-    expected.push(if @after.has(site) { site.name } else { "{site.name} (closed)" })
+    expected.push(
+      if @after.has(site) {
+        site.name
+      } else if @after.any(other => other.name == site.name) {
+        "{site.name} (moved)"
+      } else {
+        "{site.name} (closed)"
+      }
+    )
   }
 
   with_tool(() => { expect marks(@run("map offices people")) == expected })

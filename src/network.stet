@@ -46,6 +46,15 @@ pub type Change = keep | close | move(Point)
 // Changes that all happen at once. There's one for each of today's offices, in the same order.
 pub data Plan { changes: List<Change>, openings: List<Office> }
 
+pub fn Plan.closed_or_moved(self) -> List<Size> {
+  var offices = List<Size>()
+  for office, change in @changes {
+    if change is not :keep { offices.push(office) }
+  }
+
+  offices
+}
+
 pub fn Network.can_follow(self, plan: Plan) -> Bool {
   @is_all_open()
     and plan.changes.size == @offices.size

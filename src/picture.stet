@@ -4,7 +4,7 @@ import ./coverage { Coverage, Place }
 import ./grid { Area, Point }
 import ./impact { Impact, Move, Proposal }
 import ./names
-import ./network { Network }
+import ./network { Network, Office }
 import ./regions { Region }
 import ./report { describe_people, describe_worst_served }
 import ./shapes { Corner, Polygon }
@@ -58,29 +58,39 @@ fn View.points(self, polygon: Polygon) -> Text {
 }
 
 pub fn draw_today(today: Coverage, area: Area) -> Text {
-  draw("Today", Impact { after: today, moves: [] }, none, View(area))
+  draw("Today", today.network, Impact { after: today, moves: [] }, [], View(area))
 }
 
-// Draws the regions as they would be, and marks the people who would move.
+// Draws the regions as they would be, and marks the people who would be affected.
 pub fn draw_proposal(today: Coverage, proposal: Proposal, area: Area) -> Text {
-  former: Polygon? = match proposal {
-    :close(office) => regions.region(today.network, office, area).outline
-    :open(_) | :plan(_, _) => none
+  changed: List<Size> = match proposal {
+    :close(office) => [office]
+    :open(_) => []
+    :plan(_, plan) => plan.closed_or_moved()
   }
 
-  draw(proposal.title(today.network), impact.assess(today, proposal), former, View(area))
+  outcome = impact.assess(today, proposal)
+  draw(proposal.title(today.network), today.network, outcome, changed, View(area))
 }
 
-fn draw(title: Str, impact: Impact, former: Polygon?, view: View) -> Text {
+// `changed` has the offices that are closed or moved.
+fn draw(title: Str, today: Network, impact: Impact, changed: [Size], view: View) -> Text {
   network = impact.after.network
   all = regions.regions(network, view.area)
   var layers = all.map(region => draw_ground(region, network, view))
   layers += all.flat_map(region => draw_spurs(region, network, view))
-  if former is some(outline) { layers.push(former_outline(view.points(outline))) }
+  former = changed.filter_map(office => regions.region(today, office, view.area).outline)
+  layers += former.map(outline => former_outline(view.points(outline)))
 
   layers += draw_people(impact, view)
-  layers += List.filled_by(network.offices.size, office => draw_office(network, office, view))
-  layers.push(draw_legend(impact, rounded(heading_height + view.height() + 40.0)))
+  layers += draw_offices(today, network, view)
+  layers.push(
+    draw_legend(
+      impact,
+      has_former: not changed.is_empty(),
+      y: rounded(heading_height + view.height() + 40.0),
+    )
+  )
 
   width = map_size + 2.0 * margin
   height = (heading_height + view.height() + legend_height).ceil()
@@ -157,25 +167,50 @@ fn draw_people(impact: Impact, view: View) -> List<Html> {
   dots
 }
 
+// What the map shows happening to an office at one site.
+table Standing | is_open: Bool | note: Str {
+  open         | true          | ""
+  closed       | false         | " (closed)"
+  moved        | false         | " (moved)"
+}
+
+// Today's sites come first, so that one that's been left never hides a new or moved office.
+fn draw_offices(today: Network, after: Network, view: View) -> List<Html> {
+  var marks = List<Html>()
+  for i, office in today.offices {
+    standing: Standing = if after.is_unchanged(i, since: today) {
+      :open
+    } else if after.is_open(i) {
+      :moved
+    } else {
+      :closed
+    }
+
+    marks.push(draw_office(office, standing, view))
+  }
+
+  arrivals = after.arrivals(since: today)
+  marks + arrivals.map(arrival => draw_office(after.offices[arrival.office], :open, view))
+}
+
 // An office outside the area is marked at the nearest point of the edge, with its real position.
-fn draw_office(network: Network, index: Size, view: View) -> Html {
-  office = network.offices[index]
+fn draw_office(office: Office, standing: Standing, view: View) -> Html {
   (x, y) = view.pixel(Corner.of(view.area.closest_point(office.at)))
   var label = copy office.name
   if not view.area.has(office.at) { label.add(", outside at {office.at}") }
-  if not network.is_open(index) { label.add(" (closed)") }
+  label.add(standing.note)
 
   // A label near the side of the picture runs inward.
   anchor = if x < 3.0 * margin { "start" } else if x > map_size - margin { "end" } else { "middle" }
   """
-    <g transform="translate({x} {y})">{office_mark(network.is_open(index))}
+    <g transform="translate({x} {y})">{office_mark(standing.is_open)}
     <text y="-12" text-anchor="{anchor}" font-weight="bold" stroke="white" stroke-width="3"
       stroke-linejoin="round" paint-order="stroke">{label}</text></g>
 
     """
 }
 
-fn draw_legend(impact: Impact, y: F64) -> Html {
+fn draw_legend(impact: Impact, has_former: Bool, y: F64) -> Html {
   swatch = "-9,-9 9,-9 9,9 -9,9"
   var keys: List<(Html, Text)> = [
     (office_mark(is_open: true), "office"),
@@ -190,7 +225,7 @@ fn draw_legend(impact: Impact, y: F64) -> Html {
     }
   }
 
-  if not impact.after.network.is_all_open() { keys.push((former_outline(swatch), "former region")) }
+  if has_former { keys.push((former_outline(swatch), "former region")) }
 
   var entries = List<Html>(), x = margin + 9.0
   for (symbol, label) in keys {

@@ -1,5 +1,5 @@
 import ./fixtures { network_at, places_at }
-import ./network { Office }
+import ./network { Office, Plan }
 
 // One unit is 96 pixels, and the north-west corner is at (40, 90).
 const field = Area { west: 0, south: 0, east: 10, north: 5 }
@@ -43,6 +43,25 @@ test "an opening's map shows who travels less, and escapes the name" {
   expect svg.contains("&lt;A&amp;B&gt;, outside at (12, 0)")
   expect svg.contains("translate(1000 570)")
   expect not svg.contains("<A&B>")
+}
+
+fn draw_plan(plan: Plan) -> Text { draw_proposal(today(), :plan("p", plan), field) }
+
+test "a move's map marks the site that's left, and colors those who keep their office" {
+  svg = draw_plan(Plan { changes: [:move(Point { x: 0, y: 0 }), :keep], openings: [] })
+  expect svg.contains(
+    former_outline("40,570 1000,570 1000,474 328,474 136,282 136,90 40,90").text()
+  )
+  expect svg.contains("translate(136 474)\">{office_mark(is_open: false).text()}")
+  expect svg.contains("translate(40 570)\">{office_mark(is_open: true).text()}")
+  expect [">1,1 (moved)<", ">1,1</text>", "former region"].all(text => svg.contains(text))
+  expect svg.contains(dot(40, 570, 13.0, :nearer))
+}
+
+test "an office that's moved to where it stands is outlined, but leaves no site" {
+  svg = draw_plan(Plan { changes: [:keep, :move(Point { x: 3, y: 3 })], openings: [] })
+  expect svg.contains(former_outline("328,474 1000,474 1000,90 136,90 136,282").text())
+  expect not svg.contains("(moved)")
 }
 
 test "a spur is drawn, even where nobody lives" {

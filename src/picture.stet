@@ -13,7 +13,9 @@ import ./shapes { Corner, Polygon }
 const map_size = 960.0
 const margin = 40.0
 const heading_height = 90.0
-const legend_height = 80.0
+const legend_height = 80.0  // This is with one line.
+const legend_line_height = 28.0
+const legend_gap = 17.0
 const largest_dot = 13.0
 const smallest_dot = 1.5
 
@@ -84,16 +86,15 @@ fn draw(title: Str, today: Network, impact: Impact, changed: [Size], view: View)
 
   layers += draw_people(impact, view)
   layers += draw_offices(today, network, view)
-  layers.push(
-    draw_legend(
-      impact,
-      has_former: not changed.is_empty(),
-      y: rounded(heading_height + view.height() + 40.0),
-    )
-  )
+  lines = wrap(legend_keys(impact, has_former: not changed.is_empty()))
+  for i, keys in lines {
+    y = heading_height + view.height() + 40.0 + F64(i) * legend_line_height
+    layers += draw_keys(keys, rounded(y))
+  }
 
   width = map_size + 2.0 * margin
-  height = (heading_height + view.height() + legend_height).ceil()
+  extra_lines = F64(lines.size - 1) * legend_line_height
+  height = (heading_height + view.height() + legend_height + extra_lines).ceil()
   svg: Html = """
     <svg xmlns="http://www.w3.org/2000/svg" width="{width}" height="{height}" viewBox="0 0 {width} {height}"
       font-family="sans-serif" font-size="14">
@@ -210,9 +211,15 @@ fn draw_office(office: Office, standing: Standing, view: View) -> Html {
     """
 }
 
-fn draw_legend(impact: Impact, has_former: Bool, y: F64) -> Html {
+// An entry of the legend: a symbol and its label.
+type Entry = (Html, Text)
+
+// From the left of the symbol to the end of the label, roughly.
+fn entry_width(entry: Entry) -> F64 { 25.0 + 7.0 * F64(entry.1.size) }
+
+fn legend_keys(impact: Impact, has_former: Bool) -> List<Entry> {
   swatch = "-9,-9 9,-9 9,9 -9,9"
-  var keys: List<(Html, Text)> = [
+  var keys: List<Entry> = [
     (office_mark(is_open: true), "office"),
     (hatching(swatch, "area of ties"), "area of ties"),
     (ribbon((-7.0, 0.0), (7.0, 0.0), "white", "line of ties"), "line of ties"),
@@ -227,15 +234,36 @@ fn draw_legend(impact: Impact, has_former: Bool, y: F64) -> Html {
 
   if has_former { keys.push((former_outline(swatch), "former region")) }
 
+  keys
+}
+
+// Breaks the legend into lines that are no wider than the largest map.
+fn wrap(keys: [Entry]) -> List<List<Entry>> {
+  var lines: List<List<Entry>> = [[]], used = 0.0
+  for key in keys {
+    if used + entry_width(key) > map_size {
+      lines.push([])
+      used = 0.0
+    }
+
+    lines[lines.size - 1].push(key)
+    used += entry_width(key) + legend_gap
+  }
+
+  lines
+}
+
+fn draw_keys(keys: [Entry], y: F64) -> List<Html> {
   var entries = List<Html>(), x = margin + 9.0
-  for (symbol, label) in keys {
+  for key in keys {
+    (symbol, label) = key
     entries.push(
       "<g transform='translate({x} {y})'>{symbol}<text x='16' y='5'>{label}</text></g>\n"
     )
-    x += 42.0 + 7.0 * F64(label.size)
+    x += entry_width(key) + legend_gap
   }
 
-  "{entries}"
+  entries
 }
 
 // The map and its legend share these symbols.

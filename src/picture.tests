@@ -64,6 +64,31 @@ test "an office that's moved to where it stands is outlined, but leaves no site"
   expect not svg.contains("(moved)")
 }
 
+fn number_after(text: Str, start: Str) -> F64 {
+  rest = text.cut_text(start).1 else panic("the text has that")
+  rest.split_in(ascii_set(" )\"")).first()?.to_float() else panic("a number follows")
+}
+
+test "the whole legend fits in the picture, whichever keys it has" {
+  // If the first office moves east, these three travel farther, as far and less.
+  places = places_at([(0, 0, 1), (6, 0, 1), (4, 0, 1)]).filter(_ => each(true, false))
+  before = Coverage(network_at([(2, 0), (8, 0)]), places)
+  plan = Plan { changes: [:move(Point { x: 4, y: 0 }), :keep], openings: [] }
+  area = Area { ..field, north: each(1, 10, 1000) }
+  svg = draw_proposal(before, :plan("p", plan), area)
+
+  keys = svg.split_text("<g transform='translate").list()[1..]
+  expect keys.size == 6 + places.size
+  expect Set.of(keys.map(key => copy key.cut(')').0)).size == keys.size
+  for key in keys {
+    label = (key.cut_text("y='5'>").1 else panic("a key has a label")).cut('<').0
+
+    // At this size, no common sans-serif font averages 9 pixels a letter.
+    expect number_after(key, "(") + 16.0 + 9.0 * F64(label.size) <= number_after(svg, "width=\"")
+    expect number_after(key, " ") + 14.0 <= number_after(svg, "height=\"")
+  }
+}
+
 test "a spur is drawn, even where nobody lives" {
   svg = draw_today(Coverage(network_at([(1, 2), (2, 3), (2, 1)]), []), field)
   expect svg.contains(ribbon((232.0, 378.0), (1000.0, 378.0), region_colors[0], "1,2").text())

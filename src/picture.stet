@@ -53,6 +53,9 @@ fn View.pixel(self, corner: Corner) -> (F64, F64) {
   (rounded(margin + x), rounded(heading_height + y))
 }
 
+// An office outside the area is marked at the nearest point of the edge.
+fn View.mark(self, site: Point) -> (F64, F64) { @pixel(Corner.of(@area.closest_point(site))) }
+
 fn rounded(pixels: F64) -> F64 { (pixels * 100.0).round() / 100.0 }
 
 fn View.points(self, polygon: Polygon) -> Text {
@@ -177,6 +180,7 @@ table Standing | is_open: Bool | note: Str {
 
 // Today's sites come first, so that one that's been left never hides a new or moved office.
 fn draw_offices(today: Network, after: Network, view: View) -> List<Html> {
+  arrivals = after.arrivals(since: today)
   var marks = List<Html>()
   for i, office in today.offices {
     standing: Standing = if after.is_unchanged(i, since: today) {
@@ -187,25 +191,38 @@ fn draw_offices(today: Network, after: Network, view: View) -> List<Html> {
       :closed
     }
 
-    marks.push(draw_office(office, standing, view))
+    is_crowded =
+      not standing.is_open and arrivals.any(arrival => covers_label(arrival.at, office.at, view))
+    marks.push(draw_office(office, standing, view, is_label_below: is_crowded))
   }
 
-  arrivals = after.arrivals(since: today)
   marks + arrivals.map(arrival => draw_office(after.offices[arrival.office], :open, view))
 }
 
-// An office outside the area is marked at the nearest point of the edge, with its real position.
-fn draw_office(office: Office, standing: Standing, view: View) -> Html {
-  (x, y) = view.pixel(Corner.of(view.area.closest_point(office.at)))
+// Whether one office's mark or label could cover the label above another's.
+fn covers_label(site: Point, other: Point, view: View) -> Bool {
+  ((x, y), (other_x, other_y)) = (view.mark(site), view.mark(other))
+  (x - other_x).abs() < 4.0 * margin and -32.0 < y - other_y < 16.0
+}
+
+// The label of an office outside the area has its real position.
+fn draw_office(
+  office: Office,
+  standing: Standing,
+  view: View,
+  is_label_below: Bool = false,
+) -> Html {
+  (x, y) = view.mark(office.at)
   var label = copy office.name
   if not view.area.has(office.at) { label.add(", outside at {office.at}") }
   label.add(standing.note)
 
   // A label near the side of the picture runs inward.
   anchor = if x < 3.0 * margin { "start" } else if x > map_size - margin { "end" } else { "middle" }
+  baseline = if is_label_below { 22 } else { -12 }
   """
     <g transform="translate({x} {y})">{office_mark(standing.is_open)}
-    <text y="-12" text-anchor="{anchor}" font-weight="bold" stroke="white" stroke-width="3"
+    <text y="{baseline}" text-anchor="{anchor}" font-weight="bold" stroke="white" stroke-width="3"
       stroke-linejoin="round" paint-order="stroke">{label}</text></g>
 
     """

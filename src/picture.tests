@@ -1,5 +1,5 @@
 import ./fixtures { network_at, places_at }
-import ./network { Office, Plan }
+import ./network { Change, Office, Plan }
 
 // One unit is 96 pixels, and the north-west corner is at (40, 90).
 const field = Area { west: 0, south: 0, east: 10, north: 5 }
@@ -67,6 +67,18 @@ test "an office that's moved to where it stands is outlined, but leaves no site"
 fn number_after(text: Str, start: Str) -> F64 {
   rest = text.cut_text(start).1 else panic("the text has that")
   rest.split_in(ascii_set(" )\"")).first()?.to_float() else panic("a number follows")
+}
+
+test "a site that's left has its label below just if another office would cover it" {
+  (change, openings, baseline): (Change, List<Office>, F64) = each(
+    (:move(Point { x: 2, y: 1 }), [], 22.0),
+    (:close, [Office { name: "New", at: Point { x: 1, y: 1 } }], 22.0),
+    (:move(Point { x: 1, y: 2 }), [], -12.0),
+    (:move(Point { x: 9, y: 1 }), [], -12.0),
+  )
+  svg = draw_plan(Plan { changes: [change, :keep], openings })
+  expect number_after(svg, "{office_mark(is_open: false).text()}\n<text y=\"") == baseline
+  expect svg.count("<text y=\"-12\"") == if baseline > 0.0 { 2 } else { 3 }
 }
 
 test "the whole legend fits in the picture, whichever keys it has" {

@@ -1,6 +1,7 @@
 // Who uses which office, and how far they travel.
 import ./grid { Distance, Point, distance }
-import ./network { Arrival, Network, Office, Plan }
+import ./network { Network, Office, Plan }
+import ./shortlist { shortlists }
 
 // More than live on Earth. The range keeps totals exact.
 pub const max_people = 10_000_000_000
@@ -44,34 +45,28 @@ pub spec fn have_same_places(a: [Trip], b: [Trip]) -> Bool {
   a.size == b.size and every i in 0..a.size { a[i].place == b[i].place }
 }
 
-// The shortest of this trip and those to the arrivals, with a tie going to the office listed first.
-fn Trip.or_better(self, arrivals: [Arrival]) -> Trip {
-  var best = self
-  for arrival in arrivals {
-    length = distance(arrival.at, @place.at)
-    if length < best.length or (length == best.length and arrival.office < best.office) {
-      best = Trip { place: @place, office: arrival.office, length }
-    }
+// The longest trip that's made to each office, or 0 if there's none.
+fn Coverage.longest_trips(self) -> List<Distance> {
+  claim result.size == @network.offices.size
+  claim every trip in @trips { trip.length <= result[trip.office] }
+
+  var longest = List.filled(@network.offices.size, Distance(0))
+  for trip in @trips {
+    longest[trip.office] = max(longest[trip.office], trip.length)
   }
 
-  best
+  longest
 }
 
-// Only those whose office has closed or moved are looked up again. Everyone else just compares
-// their trip with the arrivals. Coverage's claim shows that a fresh start would give the same
-// offices.
+// Each place searches only its present office's shortlist. Coverage's claim shows that a fresh
+// start would give the same offices.
 fn Coverage.under(self, network: Network) -> Coverage {
   claim result.network == network and have_same_places(@trips, result.trips)
 
-  arrivals = network.arrivals(since: @network)
-  is_unchanged =
-    List.filled_by(@network.offices.size, i => network.is_unchanged(i, since: @network))
+  lists = shortlists(@network, @longest_trips(), network)
   trips = @trips.map(trip => {
-    if is_unchanged[trip.office] {
-      trip.or_better(arrivals)
-    } else {
-      shortest_trip(network, trip.place)
-    }
+    site = lists[trip.office].nearest(trip.place.at)
+    Trip { place: trip.place, office: site.office, length: distance(site.at, trip.place.at) }
   })
 
   Coverage { network, trips }

@@ -1,4 +1,6 @@
 import ./fixtures { network_at, places_at }
+import ./grid { Coordinate }
+import ./network { Change }
 
 test "people in an area of ties count once, for the first office" {
   places = places_at([(5, 5, 100), (-1, -1, 20), (3, 0, 3)])
@@ -29,4 +31,11 @@ test "offices that close together don't take each other's people" {
   today = Coverage(network_at([(0, 0), (1, 0), (9, 0)]), places_at([(0, 0, 5), (1, 0, 7)]))
   plan = Plan { changes: [:close, :close, :keep], openings: [] }
   expect today.after_plan(plan).populations() == [0, 0, 12]
+}
+
+test "an office at the very edge of a shortlist's reach can still win a tie" {
+  today = Coverage(network_at([(-9, -9), (0, 0), (-3, 0)]), places_at([(5, 0, 1)]))
+  (change, edge): (Change, Coordinate) = each((:keep, 10), (:close, 13))
+  plan = Plan { changes: [:move(Point { x: edge, y: 0 }), change, :keep], openings: [] }
+  expect today.after_plan(plan).trips[0].office == 0
 }

@@ -95,28 +95,32 @@ pub fn Network.is_unchanged(self, office: Int, since: Network) -> Bool {
   @is_open(office) and since.is_open(office) and @offices[office].at == since.offices[office].at
 }
 
-// An open office that's new, or at a new site.
-pub data Arrival { office: Size, at: Point }
+// An open office, and where it stands.
+pub data Site { office: Size, at: Point }
 
-pub fn Network.arrivals(self, since: Network) -> List<Arrival> {
-  claim every arrival in result {
-    @is_open(arrival.office) and arrival.at == @offices[arrival.office].at
-  }
+pub spec fn Network.has_site(self, site: Site) -> Bool {
+  @is_open(site.office) and site.at == @offices[site.office].at
+}
 
+pub fn Network.sites(self) -> List<Site> {
+  claim every site in result { @has_site(site) }
   claim every office in 0..@offices.size {
-    if @is_open(office) and not @is_unchanged(office, since) {
-      any arrival in result { arrival.office == office }
+    if @is_open(office) {
+      any site in result { site.office == office }
     }
   }
 
-  var arrivals = List<Arrival>()
+  var sites = List<Site>()
   for office in 0..@offices.size {
-    if @is_open(office) and not @is_unchanged(office, since) {
-      arrivals.push(Arrival { office, at: @offices[office].at })
-    }
+    if @is_open(office) { sites.push(Site { office, at: @offices[office].at }) }
   }
 
-  arrivals
+  sites
+}
+
+// The offices that are new, or at a new site.
+pub fn Network.arrivals(self, since: Network) -> List<Site> {
+  @sites().filter(site => not @is_unchanged(site.office, since))
 }
 
 // The office is open, no open office is nearer to the point, and none listed earlier is as near.

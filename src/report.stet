@@ -63,7 +63,11 @@ fn describe_plan(today: Coverage, impact: Impact, plan: Plan) -> Text {
 }
 
 fn describe_those(impact: Impact, is_counted: fn(Move) -> Bool) -> Text {
-  describe_people(people_moved(impact.moves.filter(is_counted)))
+  describe_people(impact.moves.sum(move => if is_counted(move) {
+    i128(move.before.place.people)
+  } else {
+    0
+  }))
 }
 
 // The lines on extra travel and the hardest hit, where there are any, and on the worst served.

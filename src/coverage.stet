@@ -1,7 +1,7 @@
 // Who uses which office, and how far they travel.
 import ./grid { Distance, Point, distance }
 import ./network { Network, Office, Plan }
-import ./shortlist { shortlists }
+import ./shortlist { Shortlist, shortlists }
 
 // More than live on Earth. The range keeps totals exact.
 pub const max_people = 10_000_000_000
@@ -58,17 +58,23 @@ fn Coverage.longest_trips(self) -> List<Distance> {
   longest
 }
 
+fn shortlisted_trip(list: Shortlist, place: Place) -> Trip {
+  claim result.place == place
+  claim every network: Network {
+    if list.is_enough(network, place.at) { is_right(result, network) }
+  }
+
+  site = list.nearest(place.at)
+  Trip { place, office: site.office, length: distance(site.at, place.at) }
+}
+
 // Each place searches only its present office's shortlist. Coverage's claim shows that a fresh
 // start would give the same offices.
 fn Coverage.under(self, network: Network) -> Coverage {
   claim result.network == network and have_same_places(@trips, result.trips)
 
   lists = shortlists(@network, @longest_trips(), network)
-  trips = @trips.map(trip => {
-    site = lists[trip.office].nearest(trip.place.at)
-    Trip { place: trip.place, office: site.office, length: distance(site.at, trip.place.at) }
-  })
-
+  trips = @trips.map(trip => shortlisted_trip(lists[trip.office], trip.place))
   Coverage { network, trips }
 }
 

@@ -25,6 +25,17 @@ pub spec fn Shortlist.is_enough(self, network: Network, point: Point) -> Bool {
 
 // One for each of today's offices. `longest` has the longest trip that's made to each.
 pub fn shortlists(today: Network, longest: [Distance], after: Network) -> List<Shortlist> {
+  proved require longest.size == today.offices.size
+  claim result.size == today.offices.size
+  claim every office, list in result {
+    every point: Point {
+      if today.serves(office, point)
+          and distance(today.offices[office].at, point) <= longest[office] {
+        list.is_enough(after, point)
+      }
+    }
+  }
+
   (sites, arrivals) = (after.sites(), after.arrivals(since: today))
   List.filled_by(today.offices.size, office => {
     home = today.offices[office].at
@@ -43,14 +54,33 @@ pub fn shortlists(today: Network, longest: [Distance], after: Network) -> List<S
 // Anyone within `radius` of `home` can get to the fallback by way of it. So a site that's too far
 // from home to match that trip is of no use to them.
 fn within_reach(home: Point, radius: Distance, fallback: Site, sites: [Site]) -> Shortlist {
+  claim result.fallback == fallback and every rival in result.rivals { sites.has(rival) }
+  claim every site in sites {
+    result.rivals.has(site) or every point: Point {
+      if distance(home, point) <= radius { distance(fallback.at, point) < distance(site.at, point) }
+    }
+  }
+
   reach = 2 * radius + distance(home, fallback.at)
   Shortlist { fallback, rivals: sites.filter(site => distance(home, site.at) <= reach) }
 }
 
+spec fn is_best(best: Site, fallback: Site, rivals: [Site], point: Point) -> Bool {
+  (best == fallback or rivals.has(best))
+    and is_preferred(best.office, best.at, fallback.office, fallback.at, point)
+    and every rival in rivals {
+      is_preferred(best.office, best.at, rival.office, rival.at, point)
+    }
+}
+
 // A tie goes to the office that's listed first in the network.
 pub fn Shortlist.nearest(self, point: Point) -> Site {
+  claim is_best(result, @fallback, @rivals, point)
+
   var best = @fallback, shortest = distance(best.at, point)
-  for rival in @rivals {
+  for i, rival in @rivals {
+    invariant is_best(best, @fallback, @rivals[..i], point) and shortest == distance(best.at, point)
+
     trip = distance(rival.at, point)
     if trip < shortest or (trip == shortest and rival.office < best.office) {
       best = rival

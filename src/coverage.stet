@@ -1,7 +1,9 @@
 // Who uses which office, and how far they travel.
 import ./grid { Distance, Point, distance }
-import ./network { Network, Office, Plan }
+import ./network { Change, Network, Office, Plan }
 import ./shortlist { Shortlist, shortlists }
+
+part proofs/coverage
 
 // More than live on Earth. The range keeps totals exact.
 pub const max_people = 10_000_000_000
@@ -103,9 +105,38 @@ pub fn Coverage.after_opening(self, office: Office) -> Coverage {
   @under(@network.opening(office))
 }
 
+// The list as someone would edit it by hand, deleting each closed office and retyping each moved
+// one.
+pub spec fn edited(offices: [Office], changes: [Change]) -> [Office] {
+  last = min(offices.size, changes.size) - 1
+  if last < 0 { return [] }
+  earlier = edited(offices[..last], changes[..last])
+  match changes[last] {
+    :keep => earlier + [offices[last]]
+    :close => earlier
+    :move(at) => earlier + [Office { name: offices[last].name, at }]
+  }
+}
+
+pub spec fn first_nearest(offices: [Office], point: Point) -> Office? {
+  last = offices.last() else return none
+  earlier = first_nearest(offices[..offices.size - 1], point) else return last
+  if distance(last.at, point) < distance(earlier.at, point) { last } else { earlier }
+}
+
+// Everyone has the office and the trip that this plain list would give them.
+pub spec fn Coverage.is_as_listed(self, offices: [Office]) -> Bool {
+  every trip in @trips {
+    first_nearest(offices, trip.place.at) is some(office)
+      and office == @network.offices[trip.office]
+      and trip.length == distance(office.at, trip.place.at)
+  }
+}
+
 pub fn Coverage.after_plan(self, plan: Plan) -> Coverage {
   require @network.can_follow(plan)
   claim result.network == @network.following(plan) and have_same_places(@trips, result.trips)
+  claim result.is_as_listed(edited(@network.offices, plan.changes) + plan.openings)
 
   // People whose office is left alone never travel farther, and go only to a new or moved office.
   claim every i, trip in @trips {
@@ -118,7 +149,9 @@ pub fn Coverage.after_plan(self, plan: Plan) -> Coverage {
     }
   }
 
-  @under(@network.following(plan))
+  planned = @under(@network.following(plan))
+  proof plan_is_as_by_hand(@network, plan, planned)
+  planned
 }
 
 // The population of each office's region, in the order of the offices.

@@ -62,21 +62,23 @@ pub fn Network.can_follow(self, plan: Plan) -> Bool {
 }
 
 // A moved office keeps its name and its place in the list, and new ones are listed last.
+pub spec fn Network.follows(self, today: Network, plan: Plan) -> Bool {
+  count = today.offices.size
+  plan.changes.size == count
+    and @offices.size == count + plan.openings.size
+    and (every i, office in today.offices {
+      match plan.changes[i] {
+        :keep => @is_open(i) and @offices[i] == office
+        :close => not @is_open(i) and @offices[i] == office
+        :move(site) => @is_open(i) and @offices[i].name == office.name and @offices[i].at == site
+      }
+    })
+    and every i, office in plan.openings { @is_open(count + i) and @offices[count + i] == office }
+}
+
 pub fn Network.following(self, plan: Plan) -> Network {
   require @can_follow(plan)
-  claim result.offices.size == @offices.size + plan.openings.size
-  claim every i, office in @offices {
-    match plan.changes[i] {
-      :keep => result.is_open(i) and result.offices[i] == office
-      :close => not result.is_open(i) and result.offices[i] == office
-      :move(site) =>
-        result.is_open(i) and result.offices[i].name == office.name and result.offices[i].at == site
-    }
-  }
-
-  claim every i, office in plan.openings {
-    result.is_open(@offices.size + i) and result.offices[@offices.size + i] == office
-  }
+  claim result.follows(self, plan)
 
   offices = List.filled_by(@offices.size, i => {
     if plan.changes[i] is :move(at) { Office { ..@offices[i], at } } else { @offices[i] }

@@ -31,13 +31,19 @@ pub fn Move.is_reassignment(self) -> Bool { @after.office != @before.office }
 
 pub data Impact { after: Coverage, moves: List<Move> }
 
+// It has today's offices and places, and lists just the places that are affected.
+pub spec fn Impact.starts_from(self, today: Coverage) -> Bool {
+  @after.network.offices.size >= today.network.offices.size
+    and have_same_places(today.trips, @after.trips)
+    and @moves == changed_trips(today.trips, @after.trips)
+}
+
 // Compares a proposal, by itself, with today's offices.
 pub fn assess(today: Coverage, proposal: Proposal) -> Impact {
   require if proposal is :close(office) { today.network.can_close(office) }
   require if proposal is :plan(_, plan) { today.network.can_follow(plan) }
   claim result.after.network == proposal.applied_to(today.network)
-  claim have_same_places(today.trips, result.after.trips)
-  claim result.moves == changed_trips(today.trips, result.after.trips)
+  claim result.starts_from(today)
 
   // The extra travel is the real change in everyone's travel.
   claim extra_travel(result.moves) == total_travel(result.after.trips) - total_travel(today.trips)
@@ -114,21 +120,91 @@ pub fn extra_travel(moves: [Move]) -> i128 {
 // An office's people today, those reassigned to it and from it, and its people afterward.
 pub data Tally { today: i128, gains: i128, losses: i128, after: i128 }
 
+pub spec fn people_using(office: Int, trips: [Trip]) -> Int {
+  trips.sum(trip => if trip.office == office { trip.place.people } else { 0 })
+}
+
+pub spec fn people_joining(office: Int, moves: [Move]) -> Int {
+  moves.sum(move => if move.before.office != office and office == move.after.office {
+    move.before.place.people
+  } else {
+    0
+  })
+}
+
+pub spec fn people_leaving(office: Int, moves: [Move]) -> Int {
+  moves.sum(move => if move.before.office == office and office != move.after.office {
+    move.before.place.people
+  } else {
+    0
+  })
+}
+
 // There's one for each office, including any that's closed or new.
 pub fn tallies(today: Coverage, impact: Impact) -> List<Tally> {
-  after = impact.after.populations()
-  var before = today.populations()
-  before.grow_to(after.size, 0)
+  proved require impact.starts_from(today)
+  claim result.size == impact.after.network.offices.size
+  claim every office, tally in result {
+    tally.today == people_using(office, today.trips)
+      and tally.gains == people_joining(office, impact.moves)
+      and tally.losses == people_leaving(office, impact.moves)
+      and tally.after == people_using(office, impact.after.trips)
+  }
 
-  var gains = List.filled(after.size, i128(0)), losses = List.filled(after.size, i128(0))
-  for move in impact.moves {
+  // Nobody is lost or counted twice.
+  claim every tally in result { tally.today + tally.gains - tally.losses == tally.after }
+  claim result.sum(tally => tally.today) == today.trips.sum(trip => trip.place.people)
+  claim result.sum(tally => tally.after) == today.trips.sum(trip => trip.place.people)
+
+  proof moves_account_for_everyone(today.trips, impact.after.trips)
+  after = impact.after.populations()
+  new_offices = List.filled(after.size - today.network.offices.size, i128(0))
+  prove new_offices.sum() == 0
+  before = today.populations() + new_offices
+  prove before.sum() == today.trips.sum(trip => trip.place.people)
+  (gains, losses) = gains_and_losses(impact.moves, after.size)
+  all = List.filled_by(after.size, i => {
+    Tally { today: before[i], gains: gains[i], losses: losses[i], after: after[i] }
+  })
+
+  prove all.map(tally => tally.today) == before and all.map(tally => tally.after) == after
+  prove all.sum(tally => tally.today) == before.sum()
+  all
+}
+
+fn gains_and_losses(moves: [Move], offices: Size) -> (List<i128>, List<i128>) {
+  claim result.0.size == offices and result.1.size == offices
+  claim every office in 0..offices {
+    result.0[office] == people_joining(office, moves)
+      and result.1[office] == people_leaving(office, moves)
+  }
+
+  var gains = List.filled(offices, i128(0)), losses = List.filled(offices, i128(0))
+  for i, move in moves {
+    invariant every office in 0..offices { gains[office] == people_joining(office, moves[..i]) }
+    invariant every office in 0..offices { losses[office] == people_leaving(office, moves[..i]) }
+
     if move.is_reassignment() {
       gains[move.after.office] += move.before.place.people
       losses[move.before.office] += move.before.place.people
     }
   }
 
-  List.filled_by(after.size, i => {
-    Tally { today: before[i], gains: gains[i], losses: losses[i], after: after[i] }
-  })
+  (gains, losses)
+}
+
+proof fn moves_account_for_everyone(before: [Trip], after: [Trip]) {
+  require have_same_places(before, after)
+  claim after.sum(trip => trip.place.people) == before.sum(trip => trip.place.people)
+
+  moves = changed_trips(before, after)
+  claim every office: Int {
+    people_using(office, before) + people_joining(office, moves) - people_leaving(office, moves)
+      == people_using(office, after)
+  }
+
+  decreases before.size
+
+  last = before.size - 1
+  if last >= 0 { moves_account_for_everyone(before[..last], after[..last]) }
 }

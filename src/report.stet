@@ -23,6 +23,8 @@ pub fn describe_today(today: Coverage) -> Text {
 }
 
 pub fn describe_proposal(today: Coverage, proposal: Proposal, impact: Impact) -> Text {
+  proved require impact.starts_from(today)
+
   details = match proposal {
     :close(_) => describe_change(today, impact, "To", move => move.after.office)
     :open(_) => describe_change(today, impact, "From", move => move.before.office)
@@ -51,6 +53,8 @@ fn describe_change(
 }
 
 fn describe_plan(today: Coverage, impact: Impact, plan: Plan) -> Text {
+  proved require impact.starts_from(today)
+
   """
     Reassigned: {describe_those(impact, move => move.is_reassignment())}
     Same office, different trip: {describe_those(impact, move => not move.is_reassignment())}
@@ -112,6 +116,8 @@ fn transfer_table(
 
 // One row for each office that the plan names, or that gains or loses people.
 fn plan_table(today: Coverage, impact: Impact, plan: Plan) -> Text {
+  proved require impact.starts_from(today)
+
   var rows: List<List<Text>> = [
     ["Office", "Change", "Serves today", "Gains", "Loses", "Would serve"],
   ]

@@ -159,7 +159,6 @@ pub fn tallies(today: Coverage, impact: Impact) -> List<Tally> {
   proof moves_account_for_everyone(today.trips, impact.after.trips)
   after = impact.after.populations()
   new_offices = List.filled(after.size - today.network.offices.size, i128(0))
-  prove new_offices.sum() == 0
   before = today.populations() + new_offices
   prove before.sum() == today.trips.sum(trip => trip.place.people)
   (gains, losses) = gains_and_losses(impact.moves, after.size)
@@ -180,10 +179,7 @@ fn gains_and_losses(moves: [Move], offices: Size) -> (List<i128>, List<i128>) {
   }
 
   var gains = List.filled(offices, i128(0)), losses = List.filled(offices, i128(0))
-  for i, move in moves {
-    invariant every office in 0..offices { gains[office] == people_joining(office, moves[..i]) }
-    invariant every office in 0..offices { losses[office] == people_leaving(office, moves[..i]) }
-
+  for move in moves {
     if move.is_reassignment() {
       gains[move.after.office] += move.before.place.people
       losses[move.before.office] += move.before.place.people

@@ -23,6 +23,12 @@ expect_text '"Far","","4000000000000000000",'
 "$PROGRAM" map offices people --area $area > out
 expect_text "points='1000,1050 1000,90 40,90'"
 
+# So they do if a plan moves their office, which is as far as a shortlist can reach.
+printf 'action,name,x,y\nmove,Near,-%s,-%s\n' $edge $edge > plan
+"$PROGRAM" report offices people --area $area --plan plan > out
+expect_text 'Same office, different trip: 10,000,000,000 people'
+expect_text 'Extra travel: 40,000,000,000,000,000,000 in all, 4,000,000,000.00 on average'
+
 # An area of ties is exact to the last digit too.
 printf 'name,x,y\nA,0,0\nB,1,1\n' > offices
 "$PROGRAM" regions offices --area $area | tr -d '"' > out
@@ -48,3 +54,32 @@ tr -d '"' < out | awk -F, '$1 == "region" { total += $4 } END { exit total != 10
 
 "$PROGRAM" map offices people --area $area --close O7 | grep -c '<title>3 people at' > out
 expect_text 1000000
+
+# A plan of a hundred changes gives the regions and populations of a list that's edited by hand.
+awk -F, '
+  BEGIN { print "action,name,x,y" > "plan" }
+  { site = NR * 97 % 1000 "," NR * NR % 1000 }
+  NR % 36 == 2 { print "close," $1 ",," > "plan"; next }
+  NR % 36 == 14 { print "move," $1 "," site > "plan"; print $1 "," site; next }
+  NR % 36 == 26 { print "open,N" NR "," site > "plan"; opened = opened "N" NR "," site "\n" }
+  { print }
+  END { printf "%s", opened }' offices > edited
+[ "$(wc -l < plan)" -eq 101 ]
+
+"$PROGRAM" regions offices --area $area --plan plan > out
+"$PROGRAM" regions edited --area $area | cmp - out
+
+"$PROGRAM" report edited people --area $area > by_hand
+"$PROGRAM" report offices people --area $area --plan plan > out
+expect_text "$(grep '^Worst served' by_hand)"
+tr -d , < by_hand | awk '/^[ON][0-9]/ { print $1, $4 }' | grep -v ' 0$' | sort > expected
+tr -d , < out | awk '
+  /^Plan/ { is_plan = 1 }
+  /^[ON][0-9]/ { people[$1] = is_plan ? $NF : $4 }
+  END { for (office in people) if (people[office] > 0) print office, people[office] }' | sort > actual
+[ -s expected ]
+cmp expected actual
+
+affected=$("$PROGRAM" moves offices people --area $area --plan plan | tail -n +2 | wc -l)
+"$PROGRAM" map offices people --area $area --plan plan | grep '<title>3 people at' | grep -vc '#5b6570' > out
+[ "$(cat out)" -eq "$affected" ]

@@ -70,13 +70,17 @@ fn shortlisted_trip(list: Shortlist, place: Place) -> Trip {
   Trip { place, office: site.office, length: distance(site.at, place.at) }
 }
 
-// Each place searches only its present office's shortlist. Coverage's claim shows that a fresh
-// start would give the same offices.
+// Each place searches only its present office's shortlist, if it has one. Coverage's claim shows
+// that a fresh start would give the same offices.
 fn Coverage.under(self, network: Network) -> Coverage {
   claim result.network == network and have_same_places(@trips, result.trips)
 
   lists = shortlists(@network, @longest_trips(), network)
-  trips = @trips.map(trip => shortlisted_trip(lists[trip.office], trip.place))
+  trips = @trips.map(trip => {
+    list = lists[trip.office] else return shortest_trip(network, trip.place)
+    shortlisted_trip(list, trip.place)
+  })
+
   Coverage { network, trips }
 }
 

@@ -39,3 +39,10 @@ test "an office at the very edge of a shortlist's reach can still win a tie" {
   plan = Plan { changes: [:move(Point { x: edge, y: 0 }), change, :keep], openings: [] }
   expect today.after_plan(plan).trips[0].office == 0
 }
+
+test "a plan that crowds in too many offices for a shortlist still finds the nearest" {
+  today = Coverage(network_at([(0, 0)]), places_at([(500, 0, 1), (123, 0, 1), (-1, 0, 1)]))
+  openings = network_at(List.filled_by(400, i => (Coordinate(i + 1), Coordinate(0)))).offices
+  plan = Plan { changes: [each(:keep, :move(Point { x: -1, y: 0 }))], openings }
+  expect today.after_plan(plan).trips.map(trip => trip.office) == [400, 123, 0]
+}

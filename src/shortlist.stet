@@ -5,6 +5,9 @@ import ./network { Network, Site }
 
 pub data Shortlist { fallback: Site, rivals: List<Site> }
 
+// A longer list saves little time, and one for every office could fill memory.
+const max_rivals = 256
+
 // The first office is nearer to the point, or is as near and isn't listed later.
 spec fn is_preferred(office: Int, at: Point, other: Int, other_at: Point, point: Point) -> Bool {
   distance(at, point) < distance(other_at, point)
@@ -24,12 +27,14 @@ pub spec fn Shortlist.is_enough(self, network: Network, point: Point) -> Bool {
 }
 
 // One for each of today's offices. `longest` has the longest trip that's made to each.
-pub fn shortlists(today: Network, longest: [Distance], after: Network) -> List<Shortlist> {
+// A list that would be too long is none.
+pub fn shortlists(today: Network, longest: [Distance], after: Network) -> List<Shortlist?> {
   proved require longest.size == today.offices.size
   claim result.size == today.offices.size
-  claim every office, list in result {
+  claim every office, entry in result {
     every point: Point {
-      if today.serves(office, point)
+      if entry is some(list)
+          and today.serves(office, point)
           and distance(today.offices[office].at, point) <= longest[office] {
         list.is_enough(after, point)
       }
@@ -41,13 +46,15 @@ pub fn shortlists(today: Network, longest: [Distance], after: Network) -> List<S
     home = today.offices[office].at
 
     // An office that stays can lose people only to one that arrives.
-    if after.is_unchanged(office, since: today) {
+    list = if after.is_unchanged(office, since: today) {
       within_reach(home, longest[office], Site { office, at: home }, arrivals)
     } else {
       nearest = after.nearest(home)
       fallback = Site { office: nearest, at: after.offices[nearest].at }
       within_reach(home, longest[office], fallback, sites)
     }
+
+    if list.rivals.size <= max_rivals { list } else { none }
   })
 }
 

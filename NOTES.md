@@ -57,5 +57,5 @@ The ticket on plans is silent on these. Each says what the program does for now.
 - On the map, an office outside the area is marked at the nearest point of the edge.
 - On the map, people who are affected are drawn over the rest, and those who travel farther over all.
 - On the map, a new or moved office is drawn over a site that's been left. That site's label goes
-  below its mark if the two labels would collide.
+  below its mark if such an office is near enough to cover it.
 - The map's legend takes a second line if it needs one.

@@ -1,33 +1,57 @@
 # catchments
 
 Draws exact nearest-office regions under city-block distance, including whole areas of ties, and
-shows who must travel farther when an office closes.
+shows who must travel farther when an office closes, or under a whole plan of changes.
 
 ## Running it
 `stet build` writes the program to tmp/main.
 
     files="example/offices.csv example/population.csv"
     tmp/main report $files --area 0,0,40,26 --close Downtown --open Harbor,35,22
+    tmp/main report $files --area 0,0,40,26 --plan example/plan.csv
     tmp/main moves $files --area 0,0,40,26 --close Downtown
     tmp/main map $files --area 0,0,40,26 --close Downtown > tmp/map.svg
     tmp/main regions example/offices.csv --area 0,0,40,26
 
 | Command | Prints |
 |-|-|
-| `report` | Each office's population. For each proposal, the people reassigned, their extra travel and the worst-served populated point |
-| `moves` | CSV: each point that a proposal reassigns, with its trip before and after |
-| `map` | SVG: the regions, with ties hatched, and the people, colored if they'd move |
+| `report` | Each office's population. For each proposal, the people reassigned, their extra travel, and the hardest-hit and worst-served points |
+| `moves` | CSV: each point that a proposal affects, with its trip before and after |
+| `map` | SVG: the regions, with ties hatched, and the people, colored if they'd be affected |
 | `regions` | CSV: each region's exact polygon and area, and its ties and spurs, as well-known text (WKT) |
 
 The offices file is CSV with the columns `name,x,y`, and the population file has `x,y,people`.
 `--area` is WEST,SOUTH,EAST,NORTH. Coordinates are whole numbers within a billion of 0, in any unit,
 and a point has at most ten billion people.
 
-`--close NAME` and `--open NAME,X,Y` each make a proposal, which is compared by itself with today's
-offices. `report` and `moves` take several. `map` and `regions` show today, or one proposal.
+`--close NAME`, `--open NAME,X,Y` and `--plan FILE` each make a proposal, which is compared by itself
+with today's offices. `report` and `moves` take several, in any mix. `map` and `regions` show today,
+or one proposal.
+
+People are *reassigned* if their office changes, and *affected* if their office or their trip's
+length does. Extra travel is over the affected. The *hardest hit* have the longest new trip of those
+whose trip grows.
 
 It exits with 2 for bad input, before printing anything, and with 3 if output can't be written. A
 closed pipe, as with `| head`, ends it quietly with 141.
+
+## Plans
+A plan's changes all happen at once. Its file is CSV with the columns `action,name,x,y`.
+
+| Action, in any case | Name | x and y |
+|-|-|-|
+| `close` | One of today's offices | Blank |
+| `move` | One of today's offices, which keeps its place in the list | Its new site, or where it stands |
+| `open` | A name not used today. New offices are listed last, in the plan's order | Its site |
+
+A plan needs at least one row, has at most one for each office, and has to leave an office. Its title
+is `Plan` and the file as typed, which has to be fit to be an office's name.
+
+Its report also counts the people who keep their office with a different trip, and those who travel
+less. A table has each office that it names or that gains or loses people. Its map outlines the former
+region of each closed or moved office, and marks the sites that they leave.
+
+With 1,200 offices and a million points, a plan of a hundred changes takes about as long as a closure.
 
 ## Ties
 Two offices on an exact diagonal are equally near over whole areas. Such an area is part of the
@@ -54,8 +78,14 @@ These hold for any input, in every run that finishes. That a run doesn't crash i
   matches. Which names match, and that no two offices' do, is only tested.
 - A closure reassigns all of that office's people and nobody else, and shortens nobody's trip.
 - Opening an office moves people only to it, and only for a shorter trip.
-- A proposal's list of moves has just the points whose office changes, and its total extra travel is
-  the change in everyone's travel.
+- Once a plan has been read, it gives everyone the office and trip that editing the list by hand would.
+- People whose office a plan leaves alone never travel farther, and are reassigned only to a new or
+  moved office.
+- Each office's gains and losses under a plan are the people reassigned to it and from it. Today's
+  people plus gains less losses is what it would serve, and those figures add up to the total.
+- A proposal's list of moves has just the points that are affected, and its total extra travel is the
+  change in everyone's travel.
+- There's a hardest-hit point just if some trip grows. Its own does, and no trip that grows is longer.
 - The worst-served point is a populated one, and no trip is longer than its own.
 
 **The regions,** for any offices and service area:
@@ -75,9 +105,10 @@ point inside every one. The claims are at the top of src/regions.stet, and the p
   layout of three offices on a small grid, and for generated ones. At the largest coordinates, shapes
   are probed at every corner and side, and compared with small layouts that have been enlarged.
 - Parsing the files and options, keeping the offices in the file's order, which settles ties, and
-  passing each row on to be counted.
+  passing each row on to be counted. That includes turning a plan's rows into changes, and which rows
+  and plans are refused.
 - That each command shows the proposal that was asked for, and all printing and drawing. That
-  includes the report's counts of people moved and traveling farther, its averages and ranges, and
-  which of several equally bad points it names. On generated inputs, every line of `report` and every
-  move is compared with a slow model. So are the map's dots and offices. The shapes in `regions` and
-  `map` are compared with those of the offices that the proposal would leave.
+  includes the report's counts of people above each table, its averages and ranges, which offices a
+  table lists, and which of several equally bad points it names. On generated inputs, every line of
+  `report` and every move is compared with a slow model. So are the map's dots and offices. The shapes
+  in `regions` and `map` are compared with those of the offices that the proposal would leave.

@@ -1,14 +1,17 @@
 # Notes
 
 ## Open questions
-The ticket on plans is silent on these. Each says what the program does for now.
-
-- **How should the map show an office that a plan moves to where it stands?** Its former region is
-  outlined, as for any move. It leaves no site, so nothing is marked "(moved)".
+- **What should `--round` print when the nearest multiples don't add up to the rounded Total?** Three
+  offices of 140 people, rounded to 100, would show 100, 100 and 100 over a Total of 400. The ticket
+  asks for the nearest multiple, but SPEC.md says that regional populations always add up to the
+  total (rule 2). For now rule 2 wins, in just those tables, and they show 200, 100 and 100. Both of
+  the ticket's "must hold" rules still do. If a published column needn't add up, rule 2 needs an
+  exception.
 
 ## Rules that must always hold
 1. Every population point belongs to one nearest open office, and a tie goes to the one listed first.
-2. The regions' populations add up to the total of the population file.
+2. The regions' populations add up to the total of the population file. Once rounded, they add up to
+   the rounded Total.
 3. Closing an office never reassigns anyone who was using a different one.
 4. Opening an office moves people only to it, and only if their trip gets shorter. In a plan, people
    may also come to it because their own office closes or moves.
@@ -22,6 +25,8 @@ The ticket on plans is silent on these. Each says what the program does for now.
    moved office.
 10. For every office, today's people plus gains less losses is what it would serve under a plan, and
     those figures add up to the total population.
+11. Every figure that `--round N` rounds is a multiple of N, and is less than N from the true count.
+12. Rounding changes nobody's office or trip, and no figure outside today's People column.
 
 ## Other rules
 - A new office is listed last, so it wins no ties. A plan's are listed in its order, and an office
@@ -45,6 +50,10 @@ The ticket on plans is silent on these. Each says what the program does for now.
   traveling farther only if their trip grows.
 - Extra travel is one way, is summed over people, and is negative for a saving. Averages are
   rounded to two places, with a half away from zero, and one that rounds to 0.00 has no sign.
+- With `--round`, the Total is always the nearest multiple, with a half going up. So is each office's
+  figure, unless the column then wouldn't add up. In that case as few offices as possible are rounded
+  the other way, starting with those nearest to halfway. Of two that are equally near, the one listed
+  first gets the higher multiple, so equal counts can be shown differently.
 - Column names may be in any order or case, and other columns are ignored.
 - A polygon includes its border, though a point on the border belongs to the first office listed.
 - An area of ties may come in several pieces that touch, as when offices share a site. Each names
@@ -56,6 +65,8 @@ The ticket on plans is silent on these. Each says what the program does for now.
   apostrophe.
 - On the map, an office outside the area is marked at the nearest point of the edge.
 - On the map, people who are affected are drawn over the rest, and those who travel farther over all.
+- On the map, an office that's moved to where it stands has its former region outlined, but isn't
+  marked "(moved)".
 - On the map, a new or moved office is drawn over a site that's been left. That site's label goes
   below its mark if such an office is near enough to cover it.
 - The map's legend takes a second line if it needs one.

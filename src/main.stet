@@ -11,12 +11,14 @@ import ./network { Network }
 import ./picture
 import ./regions
 import ./report
+import ./rounding { Multiple }
 import ./sheets
 
 // Finds each office's region under city-block distance, and who is affected if offices change.
 data Options {
   area: Area,  // the service area
   proposals: List<Request>,
+  round: Multiple?,  // in report, round today's People column to multiples of N
   command: Command,
 }
 
@@ -31,7 +33,9 @@ type Command =
   | regions(offices: cli.File)                       // list the polygons and ties, as CSV
   | map(offices: cli.File, population: cli.File)     // draw the regions and people, as SVG
 
-Options is cli.Cli { area as "--area WEST,SOUTH,EAST,NORTH", command as "COMMAND" }
+Options is cli.Cli {
+  area as "--area WEST,SOUTH,EAST,NORTH", round as "--round N", command as "COMMAND"
+}
 
 Request is cli.Cli {
   close as "--close NAME", open as "--open NAME,X,Y", plan as "--plan FILE"
@@ -82,7 +86,7 @@ fn read_only_proposal(options: Options, today: Network) -> Proposal? {
 
 fn print_report(today: Coverage, options: Options, print: fn([u8]) fails io.Error) {
   proposals = read_proposals(options, today.network)
-  print(report.describe_today(today))
+  print(report.describe_today(today, options.round))
   for proposal in proposals {
     print("\n{report.describe_proposal(today, proposal, impact.assess(today, proposal))}")
   }
@@ -118,6 +122,10 @@ fn print_map(today: Coverage, options: Options, print: fn([u8]) fails io.Error) 
 
 // Each command checks all of its input before it prints anything.
 fn run(options: Options, print: fn([u8]) fails io.Error) {
+  if options.round is not none and options.command is not :report(_, _) {
+    fail BadInput { message: "--round is only for report" }
+  }
+
   match options.command {
     :report(offices, population) =>
       print_report(read_coverage(offices, population, options.area), options, print)

@@ -4,21 +4,30 @@ import ./coverage { Coverage, Trip }
 import ./impact { Impact, Move, Proposal, extra_travel, hardest_hit, people_moved, tallies }
 import ./network { Plan }
 import ./numbers { average, with_commas }
+import ./rounding { Column, Multiple, round_column }
 
-pub fn describe_today(today: Coverage) -> Text {
+pub fn describe_today(today: Coverage, round: Multiple?) -> Text {
   populations = today.populations()
+  people = match round {
+    some(multiple) => round_column(populations, multiple)
+    none => Column { rows: populations, total: populations.sum() }
+  }
+
   var travel = List.filled(populations.size, i128(0))
   for trip in today.trips { travel[trip.office] += trip.travel() }
 
   var rows: List<List<Text>> = [["Office", "Position", "People", "Average trip"]]
   for i, office in today.network.offices {
-    people = populations[i]
-    rows.push([office.name, "{office.at}", with_commas(people), average(travel[i], people)])
+    mean = average(travel[i], populations[i])
+    rows.push([office.name, "{office.at}", with_commas(people.rows[i]), mean])
   }
 
-  total = populations.sum()
-  rows.push(["Total", "", with_commas(total), average(travel.sum(), total)])
-  offices = unicode.format_table(rows, [:left, :left, :right, :right])
+  rows.push(["Total", "", with_commas(people.total), average(travel.sum(), populations.sum())])
+  var offices = unicode.format_table(rows, [:left, :left, :right, :right])
+  if round is some(multiple) {
+    offices.add("People are rounded to multiples of {with_commas(multiple)}.\n")
+  }
+
   "Today\n{describe_worst_served(today)}\n\n{offices}"
 }
 

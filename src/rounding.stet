@@ -52,7 +52,6 @@ pub fn round_column(counts: [i128], multiple: Multiple) -> Column {
     }
 
     if shown < total and rows[i] < counts[i] {
-      proof neighbors_are_multiples(rows[i], multiple)
       rows[i] += multiple
       shown += multiple
     }
@@ -68,7 +67,6 @@ pub fn round_column(counts: [i128], multiple: Multiple) -> Column {
     }
 
     if shown > total and rows[i] > counts[i] {
-      proof neighbors_are_multiples(rows[i], multiple)
       proof sums_compare(rows, counts, total, multiple)
       rows[i] -= multiple
       shown -= multiple

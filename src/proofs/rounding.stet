@@ -5,17 +5,6 @@ spec fn are_close(rows: [Int], counts: [Int], multiple: Int) -> Bool {
   rows.size == counts.size and every i, row in rows { is_close(row, counts[i], multiple) }
 }
 
-proof fn neighbors_are_multiples(figure: Int, multiple: Int) {
-  require multiple > 0, figure % multiple == 0
-  claim (figure + multiple) % multiple == 0 and (figure - multiple) % multiple == 0
-}
-
-proof fn multiples_add(a: Int, b: Int, multiple: Int) {
-  require multiple > 0, a % multiple == 0, b % multiple == 0
-  claim (a + b) % multiple == 0
-  claim a == b or (a - b).abs() >= multiple
-}
-
 proof fn rows_add(rows: [Int], counts: [Int], multiple: Int) {
   require multiple > 0, are_close(rows, counts, multiple)
   claim rows.sum() % multiple == 0
@@ -24,10 +13,7 @@ proof fn rows_add(rows: [Int], counts: [Int], multiple: Int) {
   decreases rows.size
 
   last = rows.size - 1
-  if last >= 0 {
-    rows_add(rows[..last], counts[..last], multiple)
-    multiples_add(rows[..last].sum(), rows[last], multiple)
-  }
+  if last >= 0 { rows_add(rows[..last], counts[..last], multiple) }
 }
 
 // Rows that miss the total do so by a whole multiple, and one of them was rounded that way.
@@ -43,5 +29,4 @@ proof fn sums_compare(rows: [Int], counts: [Int], total: Int, multiple: Int) {
   }
 
   rows_add(rows, counts, multiple)
-  multiples_add(rows.sum(), total, multiple)
 }

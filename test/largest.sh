@@ -29,6 +29,11 @@ printf 'action,name,x,y\nmove,Near,-%s,-%s\n' $edge $edge > plan
 expect_text 'Same office, different trip: 10,000,000,000 people'
 expect_text 'Extra travel: 40,000,000,000,000,000,000 in all, 4,000,000,000.00 on average'
 
+# The largest count is a multiple of the largest N.
+"$PROGRAM" report offices people --area $area --round 1000000000 > out
+grep -q '^Total  *10,000,000,000 ' out
+expect_text 'People are rounded to multiples of 1,000,000,000.'
+
 # An area of ties is exact to the last digit too.
 printf 'name,x,y\nA,0,0\nB,1,1\n' > offices
 "$PROGRAM" regions offices --area $area | tr -d '"' > out
@@ -42,6 +47,16 @@ awk 'BEGIN { print "x,y,people"; for (x = 0; x < 1000; x++) for (y = 0; y < 1000
 "$PROGRAM" report offices people --area $area --close O7 --open New,500,500 > out
 grep -q '^Total  *3,000,000 ' out
 served=$(awk '$1 == "O7" { gsub(",", "", $4); print $4; exit }' out)
+
+# Rounded, each office is within N of its count, they still add up, and the proposals are the same.
+"$PROGRAM" report offices people --area $area --close O7 --open New,500,500 --round 10000 > rounded
+grep -q '^Total  *3,000,000 ' rounded
+sed '/^Total/q' out > exact
+sed '/^Total/q' rounded | paste exact - | tr -d , | awk '
+  /^O[0-9]/ { rows++; total += $9; if ($9 % 10000 || ($9 - $4) ^ 2 >= 10000 ^ 2 || $5 != $10) wrong++ }
+  END { exit !(rows == 1200 && total == 3000000 && wrong == 0) }'
+sed '1,/^Total/d' out > exact
+sed '1,/^People are rounded/d' rounded | cmp - exact
 
 # The closure moves all of that office's people, and nobody else.
 "$PROGRAM" moves offices people --area $area --close O7 > out

@@ -54,6 +54,7 @@
   figure, unless the column then wouldn't add up. In that case as few offices as possible are rounded
   the other way, starting with those nearest to halfway. Of two that are equally near, the one listed
   first gets the higher multiple, so equal counts can be shown differently.
+- If `--area` or `--round` is given more than once, only the last is read.
 - Column names may be in any order or case, and other columns are ignored.
 - A polygon includes its border, though a point on the border belongs to the first office listed.
 - An area of ties may come in several pieces that touch, as when offices share a site. Each names

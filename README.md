@@ -9,6 +9,7 @@ shows who must travel farther when an office closes, or under a whole plan of ch
     files="example/offices.csv example/population.csv"
     tmp/main report $files --area 0,0,40,26 --close Downtown --open Harbor,35,22
     tmp/main report $files --area 0,0,40,26 --plan example/plan.csv
+    tmp/main report $files --area 0,0,40,26 --round 100
     tmp/main moves $files --area 0,0,40,26 --close Downtown
     tmp/main map $files --area 0,0,40,26 --close Downtown > tmp/map.svg
     tmp/main regions example/offices.csv --area 0,0,40,26
@@ -34,6 +35,15 @@ whose trip grows.
 
 It exits with 2 for bad input, before printing anything, and with 3 if output can't be written. A
 closed pipe, as with `| head`, ends it quietly with 141.
+
+## Rounding for publication
+`report --round N` shows the People column of today's table in multiples of N, and says so below the
+Total. N is a whole number from 1 to a billion. Averages still come from the exact counts, and the
+"Worst served" line and every proposal stay exact. The other commands refuse `--round`.
+
+Each figure goes to the nearest multiple, with a half going up, except that the offices always add up
+to the Total. If they wouldn't, the fewest offices go the other way, starting with those nearest to
+halfway. So three offices of 140, rounded to 100, show as 200, 100 and 100, with a Total of 400.
 
 ## Plans
 A plan's changes all happen at once. Its file is CSV with the columns `action,name,x,y`.
@@ -88,6 +98,12 @@ These hold for any input, in every run that finishes. That a run doesn't crash i
 - There's a hardest-hit point just if some trip grows. Its own does, and no trip that grows is longer.
 - The worst-served point is a populated one, and no trip is longer than its own.
 
+**Rounding,** from the offices' exact counts to the column's figures:
+- Every figure is a multiple of N, and is less than N from its count.
+- The Total is the nearest multiple to the true total, with a half going up, and the offices add up
+  to it.
+- Every office is at its nearest multiple too, whenever those add up to the Total.
+
 **The regions,** for any offices and service area:
 - Each open office has one region. Its outline goes once around all the ground that the office
   serves, and around nothing else. Every side is level, upright or at 45 degrees.
@@ -107,6 +123,9 @@ point inside every one. The claims are at the top of src/regions.stet, and the p
 - Parsing the files and options, keeping the offices in the file's order, which settles ties, and
   passing each row on to be counted. That includes turning a plan's rows into changes, and which rows
   and plans are refused.
+- Which offices are rounded the other way, and that they're as few as can be. So is that the table
+  prints the rounded figures, and that `--round` changes no office, trip or other figure: whole
+  reports are compared with a slow model.
 - That each command shows the proposal that was asked for, and all printing and drawing. That
   includes the report's counts of people above each table, its averages and ranges, which offices a
   table lists, and which of several equally bad points it names. On generated inputs, every line of

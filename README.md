@@ -84,8 +84,8 @@ These hold for any input, in every run that finishes. That a run doesn't crash i
 - Each point belongs to exactly one nearest open office, with ties going to the one listed first.
   That holds today and after each proposal.
 - Each region's population is that of its points, and they add up to the total.
-- Any office can be closed, unless it's the only one, and a closure is of an office whose name
-  matches. Which names match, and that no two offices' do, is only tested.
+- Any office can be closed, unless it's the only one, and the one that closes has the name that was
+  given. The rule for comparing names, and that no two offices share a name, are only tested.
 - A closure reassigns all of that office's people and nobody else, and shortens nobody's trip.
 - Opening an office moves people only to it, and only for a shorter trip.
 - Once a plan has been read, it gives everyone the office and trip that editing the list by hand would.
@@ -93,16 +93,17 @@ These hold for any input, in every run that finishes. That a run doesn't crash i
   moved office.
 - Each office's gains and losses under a plan are the people reassigned to it and from it. Today's
   people plus gains less losses is what it would serve, and those figures add up to the total.
-- A proposal's list of moves has just the points that are affected, and its total extra travel is the
-  change in everyone's travel.
-- There's a hardest-hit point just if some trip grows. Its own does, and no trip that grows is longer.
+- A proposal's list of moves has exactly the points that are affected, and its total extra travel is
+  the change in everyone's travel.
+- The hardest-hit point has the longest new trip of those that grow. If no trip grows, there's none.
 - The worst-served point is a populated one, and no trip is longer than its own.
 
 **Rounding,** from the offices' exact counts to the column's figures:
 - Every figure is a multiple of N, and is less than N from its count.
 - The Total is the nearest multiple to the true total, with a half going up, and the offices add up
   to it.
-- Every office is at its nearest multiple too, whenever those add up to the Total.
+- Every office is at its nearest multiple too, whenever those add up to the Total. Otherwise, which
+  offices go the other way, and that they're as few as can be, is only tested.
 
 **The regions,** for any offices and service area:
 - Each open office has one region. Its outline goes once around all the ground that the office
@@ -111,9 +112,11 @@ These hold for any input, in every run that finishes. That a run doesn't crash i
 - Each bit of an area of ties is in exactly one tie of its region, which names just the other offices
   that are as near. No other ground is in a tie.
 
-Those three are about ground, and not about lines. The half-unit grid and its diagonals cut the plane
-into triangles that no border crosses, and the proof compares the shapes with direct measurement at a
-point inside every one. The claims are at the top of src/regions.stet, and the proofs in src/proofs/.
+Those three rules cover the ground between borders. Who gets a point that's exactly on a border is
+proved for the people there, but only tested for the shapes. The half-unit grid and its diagonals cut
+the plane into triangles that no border crosses, and the proof compares the shapes with direct
+measurement at a point inside every one. The claims are at the top of src/regions.stet, and the proofs
+in src/proofs/.
 
 ## What's only tested
 - Whatever has no width: the spurs, points exactly on a border, and that an outline has no repeated
@@ -123,11 +126,11 @@ point inside every one. The claims are at the top of src/regions.stet, and the p
 - Parsing the files and options, keeping the offices in the file's order, which settles ties, and
   passing each row on to be counted. That includes turning a plan's rows into changes, and which rows
   and plans are refused.
-- Which offices are rounded the other way, and that they're as few as can be. So is that the table
-  prints the rounded figures, and that `--round` changes no office, trip or other figure: whole
-  reports are compared with a slow model.
+- That the table prints the rounded figures, and that `--round` changes no office, trip or other
+  figure. Whole reports are compared with a slow model.
 - That each command shows the proposal that was asked for, and all printing and drawing. That
-  includes the report's counts of people above each table, its averages and ranges, which offices a
-  table lists, and which of several equally bad points it names. On generated inputs, every line of
-  `report` and every move is compared with a slow model. So are the map's dots and offices. The shapes
-  in `regions` and `map` are compared with those of the offices that the proposal would leave.
+  includes the report's counts of people above each table, its averages and ranges, the People and
+  Extra travel columns for a closure or an opening, which offices a table lists, and which of several
+  equally bad points it names. On generated inputs, every line of `report` and every move is compared
+  with a slow model. So are the map's dots and offices. The shapes in `regions` and `map` are compared
+  with those of the offices that the proposal would leave.

@@ -56,3 +56,71 @@ I found no wrong figure in `report`, `moves` or `regions`, and no crash. There a
   people. Only requiring a final newline would catch it, and that would refuse some good files.
 - **A bad `--round` is overlooked if a good one follows,** as in `--round 0 --round 5`. NOTES.md says
   so, and the table names the N that was used.
+
+## 2027-01-07, second review, at 4ab4e41
+I looked where the review above didn't, and above all at the maps as they're rendered. I found no
+wrong figure in `report`, `moves` or `regions`, and no crash. There are three more bugs in `map`. The
+two above are still open, and rendering confirms the first.
+
+### What I tried
+- Maps rendered by librsvg, with DejaVu Sans as the font, from example/ up to 1,200 offices.
+- 120 large, tie-heavy layouts against a model of my own, with up to 1,200 offices, 200,000 rows and
+  the largest coordinates. Plans closed or moved up to every office, and opened up to 500. I compared
+  every move, today's table, the totals of travel, and the worst-served and hardest-hit points.
+- 49,625 polygons from 4,000 layouts of up to 60 offices. None touches or crosses itself, which the
+  claims would permit, and each has the area that's printed.
+- Input from pipes, a slow FIFO, links and a folder, swapped files, and `moves` fed back in. Output
+  that's closed, or meets a limit on file size. Each gave the right answer, or a refusal with 2 or 3.
+- 37 spellings of a count, odd headers, names in other scripts or with invisible characters, and
+  negative numbers in the CSV output.
+- `regions` for 1,200 offices on lattices, a diamond and crossing diagonals takes at most 7 s. `report`
+  takes 31 s and 1.5 GB for 20 million points, and counts a 4.4 GB file rightly.
+
+### Bugs, worst first
+**1. With 1,200 offices, the map can't be read.** That's the size that README.md gives times for.
+
+    awk 'BEGIN { print "name,x,y"; for (i = 0; i < 1200; i++) print "Office " i "," i * i % 997 "," i * 37 % 991 }' > offices.csv
+    awk 'BEGIN { print "x,y,people"; for (x = 0; x < 1000; x += 5) for (y = 0; y < 1000; y += 5) print x "," y ",3" }' > people.csv
+    tmp/main map offices.csv people.csv --area 0,0,1000,1000 --close 'Office 20'
+
+- Right: a reader can see the regions, the closed office and who travels farther, which is what
+  SPEC.md asks the program to draw and show.
+- Seen: the offices' labels and marks cover 79% of the area, and each other. "Office 20 (closed)"
+  can't be found, and about three quarters of the red is painted over. Zooming enlarges the labels
+  too, so it doesn't help. With just the first 300 offices the regions show, but the closed office's
+  name is still overprinted.
+
+**2. People who live at an office's site can be missing from the map,** even if they're the only ones
+whom its closure hurts. It's likely wherever a town is one point and has its office there.
+
+    printf 'name,x,y\nWest,2,5\nCenter,6,5\nEast,18,5\n' > offices.csv
+    printf 'x,y,people\n7,5,5000\n18,5,1000\n' > people.csv
+    tmp/main map offices.csv people.csv --area 0,0,20,10 --close East
+
+- Right: the 1,000 people at (18, 5) show in red, since their trip grows from 0 to 12. README.md has
+  people "colored if they'd be affected", and NOTES.md has those who travel farther drawn "over all".
+- Seen: East's opaque mark hides their whole dot, so nobody on the map travels farther. With that dot
+  deleted from the SVG, the picture is the same to the pixel. Only the worst-served ring hints at them.
+  On a full grid of 101 by 61 points, the mark likewise hid the largest of all, with 50,000 people.
+
+**3. A long label runs off the side of the picture, and can then give a wrong position.** This is small.
+
+    printf 'name,x,y\nWest,2,5\nSpringfield Northeast,18,-1500\n' > offices.csv
+    printf 'x,y,people\n7,5,5000\n18,5,1000\n' > people.csv
+    tmp/main map offices.csv people.csv --area 0,0,20,10
+
+- Right: the whole label, "Springfield Northeast, outside at (18, -1500)". The office is marked on the
+  edge, so nothing else on the map says where it stands.
+- Seen: "Springfield Northeast, outside at (18, -1". How much is lost depends on the font.
+
+### For the owner to decide
+- **A map of half a million points may not open.** librsvg refuses it, with "cannot load more than
+  1000000 XML elements". A million points make 142 MB. I had no browser to try. Should a large map
+  merge its dots?
+- **Thousands separators in `--open` become part of the name.** `--open Harbor,1,200,3,400`, meant as
+  (1200, 3400), opens "Harbor,1,200" at (3, 400) and exits with 0. Names may have commas, and the title
+  shows what was read. Should a name that ends in a comma and digits be refused there?
+- **The same proposal twice is listed twice.** `moves --close Downtown --close Downtown` repeats every
+  row under one title, so a spreadsheet's sum by proposal doubles. Should a repeat be refused?
+- **README.md's gap on diagonals is a little worse than it says.** With 1,000 offices on one diagonal,
+  `regions` takes 20 s and 2.8 GB of memory if they're listed in order, but 4.2 GB if they're shuffled.

@@ -560,6 +560,54 @@ test "--round is only for report, as the help says" with scenarios {
   })
 }
 
+// The cases from the ticket on rows that vanish.
+fn refused_for_line_break(file: Str, line: Int) -> CommandResult {
+  refused("{file}: a quote isn't closed, on line {line} (a cell can't have a line break)")
+}
+
+test "ditto marks are refused in any file, even in its header" with scenarios {
+  (command, file, text, line): (Text, Text, Text, Int) = each(
+    ("report {review}", "population.csv", "x,y,people,note\n1,1,5,town\n2,2,7,\"\n3,3,9,\"\n", 3),
+    ("map {review}", "population.csv", "x,y,people,\"note\n1,1,5,\"\n2,2,7,town\n", 1),
+    (
+      "regions offices.csv --area 0,0,20,10",
+      "offices.csv",
+      "name,x,y,note\nWest,2,5,leased\nCenter,6,5,\"\nEast,18,5,\"\n",
+      3,
+    ),
+    (
+      "moves {review} --plan cuts.csv",
+      "cuts.csv",
+      "action,name,x,y,note\r\nopen,North,10,9,new\r\nmove,Center,7,5,lease ends\r\n"
+        + "close,West,,,\"\r\nclose,East,,,\"\r\n",
+      4,
+    ),
+  )
+  with_review(() => {
+    write_file(file, text)
+    expect run_command(command) == refused_for_line_break(file, line)
+  })
+}
+
+test "quoted cells on one line are read, with or without a final newline" with scenarios {
+  expected = """
+    Today
+    Worst served: 5 people at (1, 1), 5 from West
+
+    Office  Position  People  Average trip
+    West    (2, 5)        21          3.48
+    Center  (6, 5)         0             -
+    East    (18, 5)        0             -
+    Total                 21          3.48
+    """
+
+  rows = [`x,y,people,note`, `1,1,5,"town, north"`, "", `2,2,7,""""`, `"3","3","9",""""`]
+  with_review(() => {
+    write_file("population.csv", rows.join("\r\n") + each("", "\r\n"))
+    expect run_command("report {review}") == printed(expected)
+  })
+}
+
 // A model of the spec, which really removes a closed office and works everything out afresh.
 data Site { name: Text, x: Int, y: Int }
 data Home { x: Int, y: Int, people: Int }

@@ -253,6 +253,76 @@ test "a plan has to have a row, and leave an office" {
   expect plan_problem("move,East,9,0") == "none"
 }
 
+type FileKind = offices | population | plan
+
+// The header and `count` rows, each with a note before its cells and another after them.
+fn FileKind.lines(self, count: Size) -> List<List<Text>> {
+  List.filled_by(count + 1, i => {
+    (header, row): (Text, Text) = match self {
+      :offices => ("name,x,y", "O{i},0,0")
+      :population => ("x,y,people", "0,0,1")
+      :plan => ("action,name,x,y", "open,O{i},0,0")
+    }
+
+    ",{if i == 0 { header } else { row }},".split(',').map(cell => copy cell)
+  })
+}
+
+fn FileKind.count_rows(self, text: Str) -> Int {
+  match self {
+    :offices => read_offices(text).offices.size
+    :population => read_population(text, area).sum(place => Int(place.people))
+    :plan => read_plan(text, two_offices()).openings.size
+  }
+}
+
+table NotePiece | text: Str {
+  quote         | "\""
+  comma         | ","
+  word          | "town"
+  line_feed     | "\n"
+  return_only   | "\r"
+}
+
+type Note = List<NotePiece> where it.size <= 3
+type Notes = List<Note> where 2 <= it.size <= 6
+
+test "whatever is in the notes, each line is a row of its own or the file is refused" (
+  kind: FileKind,
+  notes: Notes,
+) {
+  ending = each("\n", "\r\n")
+  var text = ""
+  for i, cells in kind.lines(notes.size - 1) {
+    text.add("{cells.join(",")}{notes[i].map(piece => copy piece.text).join("")}{ending}")
+  }
+
+  count = kind.count_rows(text) catch BadInput(_) { return }
+  expect count == text.split_in(ascii_set("\r\n")).filter(line => not line.is_empty()).size - 1
+}
+
+type RowCount = Int where 1 <= it <= 4
+
+test "a line break in any cell is refused with the line where the cell starts" (
+  kind: FileKind,
+  count: RowCount,
+  place: (u8, u8),
+  rest: Note,
+) {
+  var lines = kind.lines(count)
+  row = Int(place.0) % lines.size
+  column = Int(place.1) % lines[row].size
+  lines[row][column].add(each("\n", "\r", "\r\n") + rest.map(piece => copy piece.text).join(""))
+
+  var sheet = csv.Writer.for_programs(',', line_ending: each(:lf, :crlf))
+  for cells in lines { sheet.write_row(cells) }
+  expect kind.count_rows("\n{sheet.take_text()}") fails line_break_on(row + 2)
+}
+
+fn line_break_on(line: Int) -> BadInput {
+  BadInput { message: "a quote isn't closed, on line {line} (a cell can't have a line break)" }
+}
+
 // Changes one byte of a valid input, or cuts the input there.
 test "damaged input is read or refused, and never hangs or panics" (position: u16, new_byte: u8?) {
   var input = copy "name,x,y,people,action\n\"A, a\",-1,2,30,open\r\nEast,0,9,0,move\n".bytes

@@ -27,6 +27,7 @@
     those figures add up to the total population.
 11. Every figure that `--round N` rounds is a multiple of N, and is less than N from the true count.
 12. Rounding changes nobody's office or trip, and no figure outside today's People column.
+13. No line of an input file is ever taken as part of another row.
 
 ## Other rules
 - A new office is listed last, so it wins no ties. A plan's are listed in its order, and an office
@@ -35,6 +36,7 @@
   population point outside the area is refused, since dropping it would change the total.
 - The service area includes its edges, and has to have both width and height.
 - In a file, 12.0 and 12.00 are read as 12. 12.000 is refused, since it might mean twelve thousand.
+- A line break in a cell is an LF or a CR. It's reported before any other fault in that file.
 - Rows for the same population point are added together. A point with no people is ignored.
 - Of several points that are equally badly served, or equally hard hit, the first populated one in
   the file is reported.

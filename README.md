@@ -25,6 +25,10 @@ The offices file is CSV with the columns `name,x,y`, and the population file has
 `--area` is WEST,SOUTH,EAST,NORTH. Coordinates are whole numbers within a billion of 0, in any unit,
 and a point has at most ten billion people.
 
+In every file, a row is one line. A cell with a line break is refused, even in the header or an
+ignored column, and the message names the file and the line where the cell starts. So a ditto mark,
+which would open a quoted cell, has to be written `""""`.
+
 `--close NAME`, `--open NAME,X,Y` and `--plan FILE` each make a proposal, which is compared by itself
 with today's offices. `report` and `moves` take several, in any mix. `map` and `regions` show today,
 or one proposal.

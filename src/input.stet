@@ -37,8 +37,28 @@ fn number_other_columns(text: Str, wanted: [Text]) -> Text fails csv.ParseError 
   }
 }
 
+// CSV lets a quoted cell run over several lines, so two ditto marks would swallow a row.
+fn refuse_line_breaks(text: Str) {
+  var number = 0
+  for line in text.split('\n') {
+    number += 1
+    row = line.cut('\r').0
+    if row.count("\"") % 2 == 0 { continue }
+
+    // Any other fault in the row is reported when the file is read.
+    _ = csv.rows(row, ',') catch problem {
+      if problem.kind is :unclosed_quote {
+        fail BadInput {
+          message: "a quote isn't closed, on line {number} (a cell can't have a line break)",
+        }
+      }
+    }
+  }
+}
+
 // Passes on each row with its line number.
 fn each_row<Row: csv.Csv + Owned>(text: Str, handle: fn(Row, Int) fails BadInput) fails BadInput {
+  refuse_line_breaks(text)
   {
     wanted = csv.column_names<Row>()
     numbered = number_other_columns(text, wanted)

@@ -43,12 +43,22 @@ test "other columns change neither what's read nor where a fault is" (
   sheet.write_row(columns.map(column => column.0))
   sheet.write_row(columns.map(column => column.1))
   text = "{if starts_with_mark { "\u{feff}" } else { "" }}{sheet.take_text()}"
+  if columns.any(((heading, _)) => heading.has('\n') or heading.has('\r')) {
+    expect read_population(text, area) fails line_break_on(1)
+    return
+  }
+
   expect read_population(text, area) == places_at([(1, 2, 30)])
 
   line = text.count("\n") + 1
   expect read_population("{text}0,0", area) fails BadInput {
     message: "a row has a different number of cells than the header, on line {line}",
   }
+}
+
+test "a stray quote that doesn't start a cell isn't called a line break" {
+  expect office_problem("name,x,y\n5\" Pipe,0,0\nB,1,1\n")
+    .starts_with("an unquoted cell contains a quote, on line 2")
 }
 
 test "a column that's read can't be given twice" {
@@ -60,8 +70,9 @@ test "a bad list of offices is refused" {
   expect office_problem("") == "there's no column name"
   expect office_problem("name,x,y\n") == "there are no offices"
   expect office_problem("name,x,y\nA,0,0\nA ,1,1") == "A is listed twice, on line 3"
-  expect office_problem("name,x,y\n{each(" ", "a\u{1b}b", "\"a\nb\"")},0,0")
+  expect office_problem("name,x,y\n{each(" ", "a\u{1b}b")},0,0")
     == "the name is blank or has a control character, on line 2"
+  expect read_offices("name,x,y\n\"a\nb\",0,0") fails line_break_on(2)
   expect office_problem("name,x,y\nA,1000000001,0")
     == "x: must be -1000000000 to 1000000000, on line 2"
 }

@@ -1,5 +1,6 @@
 import ./fixtures { network_at, places_at }
 import ./network { Change, Office, Plan }
+import ./viewer { Sight, look_at }
 
 // One unit is 96 pixels, and the north-west corner is at (40, 90).
 const field = Area { west: 0, south: 0, east: 10, north: 5 }
@@ -153,4 +154,32 @@ test "in any area, everyone can be seen, with movers on top and those worse off 
   expect dots.size == places.size
   expect dots.all(((radius, _)) => radius >= 1.5)
   expect dots.map(((_, shown)) => (shown != :stays, shown == :farther)).is_sorted()
+}
+
+// The cases from the ticket on maps that hide what matters.
+const review_area = Area { west: 0, south: 0, east: 20, north: 10 }
+
+fn office_at(name: Str, x: grid.Coordinate, y: grid.Coordinate) -> Office {
+  Office { name, at: Point { x, y } }
+}
+
+fn review(more: [Office]) -> Coverage {
+  offices = [office_at("West", 2, 5), office_at("Center", 6, 5), office_at("East", 18, 5)] + more
+  network = Network.of(offices) else panic("there are offices")
+  Coverage(network, places_at([(7, 5, 5000), (18, 5, 1000)]))
+}
+
+test "a long label by the picture's side is shown whole" {
+  far = office_at("Springfield Northeast", 18, -1500)
+  sight = look_at(draw_today(review([far]), review_area))
+  expect sight.cut_off() == []
+  expect sight.label_texts().has("Springfield Northeast, outside at (18, -1500)")
+}
+
+test "a long plan name is shortened in the title" {
+  plan = Plan { changes: [:keep, :keep, :close], openings: [] }
+  sight = look_at(draw_proposal(review([]), :plan("spring-review/".repeat(9), plan), review_area))
+  expect sight.cut_off() == []
+  expect sight.headings[0].text.starts_with("Plan spring-review/spring-review/")
+  expect sight.headings[0].text.ends_with("…")
 }

@@ -1,0 +1,92 @@
+// Reads a map's SVG back, to tell a test what someone who looks at it would see.
+
+// A line of text, and the pixels that it takes up.
+pub data Writing { text: Text, left: F64, right: F64, top: F64, bottom: F64 }
+
+pub data Sight {
+  width: F64,
+  height: F64,
+  headings: List<Writing> = [],
+  labels: List<Writing> = [],
+  legend: List<Writing> = [],
+}
+
+// The widths of ' ' to '~' in DejaVu Sans Bold, which is among the widest of the common fonts. They
+// are in hundredths of the font's size.
+const ascii_widths: List<Int> = [
+  35, 46, 53, 84, 70, 101, 88, 31, 46, 46, 53, 84, 38, 42, 38, 37, 70, 70, 70, 70, 70, 70, 70, 70,
+  70, 70, 40, 40, 84, 84, 84, 58, 100, 78, 77, 74, 83, 69, 69, 83, 84, 38, 38, 78, 64, 100, 84, 85,
+  74, 85, 77, 72, 69, 82, 78, 111, 78, 73, 73, 46, 37, 46, 84, 50, 50, 68, 72, 60, 72, 68, 44, 72,
+  72, 35, 35, 67, 35, 105, 72, 69, 72, 72, 50, 60, 48, 72, 66, 93, 65, 66, 59, 72, 37, 72, 84,
+]
+
+// Any other character is taken to be as wide as that font's Ж.
+fn real_width(text: Str, size: F64) -> F64 {
+  F64(text.char_list().sum(c => ascii_widths.get(Int(c) - 32) else 123)) * size / 100.0
+}
+
+fn attribute(tag: Str, name: Str) -> Str? { (try tag.cut_text(" {name}='").1).cut('\'').0 }
+
+fn number(tag: Str, name: Str) -> F64? { attribute(tag, name)?.to_float() }
+
+fn unescaped(text: Str) -> Text {
+  text.replace("&lt;", "<").replace("&gt;", ">").replace("&amp;", "&")
+}
+
+fn translation(tag: Str) -> (F64, F64)? {
+  (x, y) = (try attribute(tag, "transform")).trim_prefix("translate(").trim_suffix(")").cut(' ')
+  (try x.to_float(), try y?.to_float())
+}
+
+fn read_writing(tag: Str, text: Str, origin: (F64, F64)) -> Writing {
+  (x, y) = (origin.0 + (number(tag, "x") else 0.0), origin.1 + (number(tag, "y") else 0.0))
+  size = number(tag, "font-size") else 14.0
+  width = real_width(text, size)
+  left = match attribute(tag, "text-anchor") else "start" {
+    "middle" => x - width / 2.0
+    "end" => x - width
+    else => x
+  }
+
+  Writing { text, left, right: left + width, top: y - 0.93 * size, bottom: y + 0.24 * size }
+}
+
+pub fn look_at(svg: Str) -> Sight {
+  var sight = Sight { width: 0.0, height: 0.0 }, is_legend = false
+  var origins: List<(F64, F64)> = [(0.0, 0.0)]
+  for piece in svg.replace("\"", "'").split('<') {
+    (tag, content) = piece.cut('>')
+    origin = origins[origins.size - 1]
+    match tag.cut(' ').0 {
+      "svg" => {
+        sight.width = number(tag, "width") else panic("a picture has a width")
+        sight.height = number(tag, "height") else panic("a picture has a height")
+      }
+      "g" => origins.push(translation(tag) else origin)
+      "/g" => origins.truncate(origins.size - 1)
+      "text" => {
+        writing = read_writing(tag, unescaped(content else ""), origin)
+        if attribute(tag, "x") == "16" and attribute(tag, "y") == "5" { is_legend = true }
+        if is_legend {
+          sight.legend.push(writing)
+        } else if sight.headings.size < 2 {
+          sight.headings.push(writing)
+        } else {
+          sight.labels.push(writing)
+        }
+      }
+      else => {}
+    }
+  }
+
+  sight
+}
+
+pub fn Sight.writings(self) -> List<Writing> { @headings + @labels + @legend }
+
+// The text that runs off the picture.
+pub fn Sight.cut_off(self) -> List<Writing> {
+  @writings().filter(it => it.left < 0.0 or it.right > @width or it.top < 0.0 or it.bottom > @height)
+}
+
+pub fn Sight.label_texts(self) -> List<Text> { @labels.map(label => label.text).sorted() }

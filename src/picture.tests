@@ -183,3 +183,131 @@ test "a long plan name is shortened in the title" {
   expect sight.headings[0].text.starts_with("Plan spring-review/spring-review/")
   expect sight.headings[0].text.ends_with("…")
 }
+
+// Generated maps. Their offices are often on one site, close together or outside the area.
+table Frame | area: Area {
+  plain     | review_area
+  tall      | Area { west: 0, south: 0, east: 2, north: 10 }
+  distant   | Area { west: -1000, south: -500, east: 1000, north: 500 }
+  strip     | Area { west: 0, south: 0, east: 1_000_000_000, north: 1 }
+}
+
+table Spelling | letters: Str {
+  ordinary     | "Mill Road "
+  narrow       | "il"
+  round        | "bdg0"
+  wide         | "mw"
+  widest       | "W"
+  cyrillic     | "Ж"
+}
+
+type Repeats = Int where 0 <= it <= 60
+data Name { spelling: Spelling, repeats: Repeats }
+
+fn Name.text(self, first: Str) -> Text { "{first}{@spelling.letters.repeat(@repeats)}." }
+
+type Across = Int where -1 <= it <= 21
+type Up = Int where -1 <= it <= 11
+type Spot = near(Across, Up) | anywhere(Point) | center
+
+fn Spot.point(self) -> Point {
+  match self {
+    :near(x, y) => Point { x, y }
+    :anywhere(at) => at
+    :center => Point { x: 6, y: 5 }
+  }
+}
+
+// An office, and what a plan does to it.
+type Future = keep | close | move(Spot) | open
+data Actor { name: Name, spot: Spot, future: Future }
+type Cast = List<Actor> where it.size <= 10
+
+// The first office is there so that the plan always leaves one.
+data Scene { frame: Frame, plan_name: Name, first: (Name, Spot), others: Cast }
+
+fn Scene.offices(self) -> List<(Office, Future)> {
+  actors = [Actor { name: @first.0, spot: @first.1, future: :keep }] + @others
+  List.filled_by(actors.size, i => {
+    (Office { name: actors[i].name.text("#{i}#"), at: actors[i].spot.point() }, actors[i].future)
+  })
+}
+
+// Every office has people at its site, or at the nearest point of the area.
+fn Scene.today(self) -> Coverage {
+  offices = @offices().filter(((_, future)) => future is not :open).map(((office, _)) => office)
+  homes = Set.of(@roles().map(role => @frame.area.closest_point(role.at))).keys()
+  network = Network.of(offices) else panic("the first office is listed")
+  Coverage(network, homes.map(at => Place { at, people: 1 + at.x.abs() % 7 * 1000 }))
+}
+
+fn Scene.proposal(self) -> Proposal {
+  var plan = Plan { changes: [], openings: [] }
+  for (office, future) in @offices() {
+    match future {
+      :keep => plan.changes.push(:keep)
+      :close => plan.changes.push(:close)
+      :move(spot) => plan.changes.push(:move(spot.point()))
+      :open => plan.openings.push(office)
+    }
+  }
+
+  :plan(@plan_name.text(""), plan)
+}
+
+fn Scene.look(self) -> Sight { look_at(draw_proposal(@today(), @proposal(), @frame.area)) }
+
+// What the map should say of an office at one site. Its label is `name` and then `rest`.
+data Role { name: Text, rest: Text, at: Point }
+
+fn Scene.roles(self) -> List<Role> {
+  @offices().flat_map(((office, future)) => {
+    sites: List<(Point, Text)> = match future {
+      :close => [(office.at, " (closed)")]
+      :move(spot) if spot.point() != office.at => [(office.at, " (moved)"), (spot.point(), "")]
+      else => [(office.at, "")]
+    }
+
+    sites.map(((at, note)) => Role {
+      name: office.name,
+      rest: if @frame.area.has(at) { note } else { ", outside at ({at.x}, {at.y}){note}" },
+      at,
+    })
+  })
+}
+
+// The text has all that's around the name. The name is whole, or else it's too long for 1,040
+// pixels by a very generous measure, and its end is replaced by "…".
+fn says(text: Str, before: Str, name: Str, after: Str, font_size: Int) -> Bool {
+  shown = text.strip_prefix(before)?.strip_suffix(after) else return false
+  if shown == name { return true }
+  start = shown.strip_suffix("…") else return false
+  name.starts_with(start) and (text.char_count() + 1) * font_size * 5 / 4 > 1000
+}
+
+test "on any map, all text is inside the picture, and only a long name is shortened" (
+  scene: Scene,
+) {
+  sight = scene.look()
+  expect sight.cut_off() == []
+  expect says(sight.headings[0].text, "Plan ", scene.plan_name.text(""), "", 22)
+
+  after = impact.assess(scene.today(), scene.proposal()).after
+  worst = after.worst_served() else panic("the area has people")
+  people = "{describe_people(worst.place.people)} at {worst.place.at}"
+  start = "Worst served: {people}, {worst.length.with_commas()} from "
+  expect says(sight.headings[1].text, start, after.network.offices[worst.office].name, "", 14)
+
+  roles = scene.roles()
+  expect not sight.labels.is_empty()
+  for label in sight.labels {
+    expect roles.any(role => says(label.text, "", role.name, role.rest, 14))
+  }
+}
+
+test "the title of any opening keeps the position" (name: Name, at: Point) {
+  office = Office { name: name.text(""), at }
+  sight = look_at(draw_proposal(review([]), :open(office), review_area))
+  expect sight.cut_off() == []
+  expect says(sight.headings[0].text, "Open ", office.name, " at ({at.x}, {at.y})", 22)
+}

@@ -28,6 +28,7 @@
 11. Every figure that `--round N` rounds is a multiple of N, and is less than N from the true count.
 12. Rounding changes nobody's office or trip, and no figure outside today's People column.
 13. No line of an input file is ever taken as part of another row.
+14. All of the map's text is inside the picture. Only a name is ever shortened.
 
 ## Other rules
 - A new office is listed last, so it wins no ties. A plan's are listed in its order, and an office
@@ -72,4 +73,5 @@
   marked "(moved)".
 - On the map, a new or moved office is drawn over a site that's been left. That site's label goes
   below its mark if such an office is near enough to cover it.
+- The map's title and "Worst served" line start at its left margin, and are shortened to fit from there.
 - The map's legend takes a second line if it needs one.

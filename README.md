@@ -67,6 +67,15 @@ region of each closed or moved office, and marks the sites that they leave.
 
 With 1,200 offices and a million points, a plan of a hundred changes takes about as long as a closure.
 
+## The map
+All text is inside the picture. If a label or a heading is too wide for it, the name is shortened
+with "…", but never a position, "(closed)" or "(moved)".
+
+The viewer chooses the font, so widths are estimated. A digit, a space, one of `.,:-()/_'` or a
+letter from a to z other than m and w counts as 0.75 of the font's size, and any other character as
+1.25. That's enough for bold DejaVu Sans, a wide font. Text can still run over in a wider font, or
+if it's mostly of characters that are wider than that, such as Щ or ‰.
+
 ## Ties
 Two offices on an exact diagonal are equally near over whole areas. Such an area is part of the
 region of the office listed first, and is also shown as a *tie*, with the other offices' names. That

@@ -1,14 +1,15 @@
 // What a proposed closure, opening or plan does to the people in the area.
 import ./coverage { Coverage, Trip, have_same_places }
+import ./names { Phrase }
 import ./network { Network, Office, Plan }
 
 pub type Proposal = close(Size) | open(Office) | plan(file: Text, Plan)
 
-pub fn Proposal.title(self, today: Network) -> Text {
+pub fn Proposal.title(self, today: Network) -> Phrase {
   match self {
-    :close(office) => "Close {today.offices[office].name}"
-    :open(office) => "Open {office.name} at {office.at}"
-    :plan(file, _) => "Plan {file}"
+    :close(office) => Phrase { before: "Close ", name: today.offices[office].name }
+    :open(office) => Phrase { before: "Open ", name: office.name, after: " at {office.at}" }
+    :plan(file, _) => Phrase { before: "Plan ", name: file }
   }
 }
 

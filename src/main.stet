@@ -100,7 +100,8 @@ fn print_moves(today: Coverage, options: Options, print: fn([u8]) fails io.Error
 
   print(sheets.moves_header)
   for proposal in proposals {
-    print(sheets.move_rows(proposal.title(today.network), impact.assess(today, proposal)))
+    title = proposal.title(today.network).text()
+    print(sheets.move_rows(title, impact.assess(today, proposal)))
   }
 }
 

@@ -24,6 +24,13 @@ pub fn key(name: Str) -> Text {
   unicode.nfc(unicode.words(visible).join(" "))
 }
 
+// Words about a name, which is kept apart so that the map can shorten it.
+pub data Phrase { before: Text = "", name: Text = "", after: Text = "" }
+
+pub Phrase is Shown {
+  fn text(self) -> Text { "{@before}{@name}{@after}" }
+}
+
 pub fn list(names: [Text]) -> Text { names.map(quoted_if_needed).join("; ") }
 
 // As in CSV, so that a list can be read in only one way.

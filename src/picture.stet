@@ -3,7 +3,8 @@ import markup
 import ./coverage { Coverage, Place }
 import ./grid { Area, Point }
 import ./impact { Impact, Move, Proposal }
-import ./names
+import ./lettering
+import ./names { Phrase }
 import ./network { Network, Office }
 import ./regions { Region }
 import ./report { describe_people, describe_worst_served }
@@ -18,6 +19,10 @@ const legend_line_height = 28.0
 const legend_gap = 17.0
 const largest_dot = 13.0
 const smallest_dot = 1.5
+const picture_width = 1040  // This is the map and its margins.
+const font_size = 14
+const title_size = 22
+const label_margin = 4
 
 const region_colors: List<Text> = [
   "#cfe3f5", "#fbe3c0", "#d5ecd0", "#e6d9f0", "#fbf3bd", "#c9ebe7",
@@ -58,12 +63,22 @@ fn View.mark(self, site: Point) -> (F64, F64) { @pixel(Corner.of(@area.closest_p
 
 fn rounded(pixels: F64) -> F64 { (pixels * 100.0).round() / 100.0 }
 
+fn whole(pixels: F64) -> Int {
+  pixels.round().to_int() else panic("a pixel is in the picture")
+}
+
 fn View.points(self, polygon: Polygon) -> Text {
   polygon.corners.map(corner => @pixel(corner)).map(((x, y)) => "{x},{y}").join(" ")
 }
 
 pub fn draw_today(today: Coverage, area: Area) -> Text {
-  draw("Today", today.network, Impact { after: today, moves: [] }, [], View(area))
+  draw(
+    Phrase { before: "Today" },
+    today.network,
+    Impact { after: today, moves: [] },
+    [],
+    View(area),
+  )
 }
 
 // Draws the regions as they would be, and marks the people who would be affected.
@@ -79,7 +94,7 @@ pub fn draw_proposal(today: Coverage, proposal: Proposal, area: Area) -> Text {
 }
 
 // `changed` has the offices that are closed or moved.
-fn draw(title: Str, today: Network, impact: Impact, changed: [Size], view: View) -> Text {
+fn draw(title: Phrase, today: Network, impact: Impact, changed: [Size], view: View) -> Text {
   network = impact.after.network
   all = regions.regions(network, view.area)
   var layers = all.map(region => draw_ground(region, network, view))
@@ -95,18 +110,20 @@ fn draw(title: Str, today: Network, impact: Impact, changed: [Size], view: View)
     layers += draw_keys(keys, rounded(y))
   }
 
-  width = map_size + 2.0 * margin
+  heading_room = picture_width - whole(margin)
+  heading = lettering.fit(title, title_size, heading_room)
+  worst_served = lettering.fit(describe_worst_served(impact.after), font_size, heading_room)
   extra_lines = F64(lines.size - 1) * legend_line_height
   height = (heading_height + view.height() + legend_height + extra_lines).ceil()
   svg: Html = """
-    <svg xmlns="http://www.w3.org/2000/svg" width="{width}" height="{height}" viewBox="0 0 {width} {height}"
-      font-family="sans-serif" font-size="14">
+    <svg xmlns="http://www.w3.org/2000/svg" width="{picture_width}" height="{height}"
+      viewBox="0 0 {picture_width} {height}" font-family="sans-serif" font-size="{font_size}">
     <pattern id="hatch" width="7" height="7" patternUnits="userSpaceOnUse">
     <rect width="7" height="1" fill="#39424c" fill-opacity="0.55"/>
     </pattern>
     <rect width="100%" height="100%" fill="white"/>
-    <text font-size="22" font-weight="bold" x="{margin}" y="34">{title}</text>
-    <text x="{margin}" y="58">{describe_worst_served(impact.after)}</text>
+    <text font-size="{title_size}" font-weight="bold" x="{margin}" y="34">{heading}</text>
+    <text x="{margin}" y="58">{worst_served}</text>
     {layers}</svg>
 
     """
@@ -213,16 +230,24 @@ fn draw_office(
   is_label_below: Bool = false,
 ) -> Html {
   (x, y) = view.mark(office.at)
-  var label = copy office.name
-  if not view.area.has(office.at) { label.add(", outside at {office.at}") }
-  label.add(standing.note)
+  position = if view.area.has(office.at) { "" } else { ", outside at {office.at}" }
+  phrase = Phrase { name: office.name, after: "{position}{standing.note}" }
+  label = lettering.fit(phrase, font_size, room: picture_width - 2 * label_margin)
 
-  // A label near the side of the picture runs inward.
-  anchor = if x < 3.0 * margin { "start" } else if x > map_size - margin { "end" } else { "middle" }
+  // A label near the side of the picture runs inward from there.
+  reach = lettering.width(label, font_size).ceil_div(2) + label_margin
+  (anchor, label_x) = if whole(x) < reach {
+    ("start", label_margin)
+  } else if whole(x) + reach > picture_width {
+    ("end", picture_width - label_margin)
+  } else {
+    ("middle", whole(x))
+  }
+
   baseline = if is_label_below { 22 } else { -12 }
   """
     <g transform="translate({x} {y})">{office_mark(standing.is_open)}
-    <text y="{baseline}" text-anchor="{anchor}" font-weight="bold" stroke="white" stroke-width="3"
+    <text y="{baseline}" x="{rounded(F64(label_x) - x)}" text-anchor="{anchor}" font-weight="bold" stroke="white" stroke-width="3"
       stroke-linejoin="round" paint-order="stroke">{label}</text></g>
 
     """
@@ -231,8 +256,8 @@ fn draw_office(
 // An entry of the legend: a symbol and its label.
 type Entry = (Html, Text)
 
-// From the left of the symbol to the end of the label, roughly.
-fn entry_width(entry: Entry) -> F64 { 25.0 + 7.0 * F64(entry.1.size) }
+// From the left of the symbol to the end of the label.
+fn entry_width(entry: Entry) -> F64 { 25.0 + F64(lettering.width(entry.1, font_size)) }
 
 fn legend_keys(impact: Impact, has_former: Bool) -> List<Entry> {
   swatch = "-9,-9 9,-9 9,9 -9,9"

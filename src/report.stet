@@ -2,6 +2,7 @@
 import unicode
 import ./coverage { Coverage, Trip }
 import ./impact { Impact, Move, Proposal, extra_travel, hardest_hit, people_moved, tallies }
+import ./names { Phrase }
 import ./network { Plan }
 import ./numbers { average, with_commas }
 import ./rounding { Column, Multiple, round_column }
@@ -95,11 +96,11 @@ fn describe_travel(impact: Impact) -> Text {
   }
 
   if hardest_hit(impact.moves) is some(move) {
-    trip = describe_trip(move.after, impact.after)
-    lines.push("Hardest hit: {trip}, up from {move.before.length.with_commas()}")
+    trip = describe_trip("Hardest hit", move.after, impact.after)
+    lines.push("{trip}, up from {move.before.length.with_commas()}")
   }
 
-  lines.push(describe_worst_served(impact.after))
+  lines.push(describe_worst_served(impact.after).text())
   lines.join("\n")
 }
 
@@ -147,15 +148,18 @@ fn plan_table(today: Coverage, impact: Impact, plan: Plan) -> Text {
   unicode.format_table(rows, [:left, :left, :right, :right, :right, :right])
 }
 
-pub fn describe_worst_served(coverage: Coverage) -> Text {
-  trip = coverage.worst_served() else return "Worst served: nobody lives in the area"
-  "Worst served: {describe_trip(trip, coverage)}"
+pub fn describe_worst_served(coverage: Coverage) -> Phrase {
+  trip = coverage.worst_served()
+    else return Phrase { before: "Worst served: nobody lives in the area" }
+  describe_trip("Worst served", trip, coverage)
 }
 
-fn describe_trip(trip: Trip, coverage: Coverage) -> Text {
-  office = coverage.network.offices[trip.office]
+fn describe_trip(heading: Str, trip: Trip, coverage: Coverage) -> Phrase {
   people = describe_people(trip.place.people)
-  "{people} at {trip.place.at}, {trip.length.with_commas()} from {office.name}"
+  Phrase {
+    before: "{heading}: {people} at {trip.place.at}, {trip.length.with_commas()} from ",
+    name: coverage.network.offices[trip.office].name,
+  }
 }
 
 pub fn describe_people(count: i128) -> Text {

@@ -86,7 +86,8 @@ pub fn Sight.writings(self) -> List<Writing> { @headings + @labels + @legend }
 
 // The text that runs off the picture.
 pub fn Sight.cut_off(self) -> List<Writing> {
-  @writings().filter(it => it.left < 0.0 or it.right > @width or it.top < 0.0 or it.bottom > @height)
+  @writings()
+    .filter(it => it.left < 0.0 or it.right > @width or it.top < 0.0 or it.bottom > @height)
 }
 
 pub fn Sight.label_texts(self) -> List<Text> { @labels.map(label => label.text).sorted() }

@@ -184,6 +184,16 @@ test "a long plan name is shortened in the title" {
   expect sight.headings[0].text.ends_with("…")
 }
 
+// In this area, one unit is 48 pixels.
+const east_pixel = (904.0, 330.0)
+
+test "people at an office's site show in their color, and so does its mark" {
+  closure = look_at(draw_proposal(review([]), :close(2), review_area))
+  expect (closure.dot_at(east_pixel), closure.mark_at(east_pixel)) == (Fate.farther.color, :closed)
+  as_it_is = look_at(draw_today(review([]), review_area))
+  expect (as_it_is.dot_at(east_pixel), as_it_is.mark_at(east_pixel)) == (Fate.stays.color, :open)
+}
+
 // Generated maps. Their offices are often on one site, close together or outside the area.
 table Frame | area: Area {
   plain     | review_area

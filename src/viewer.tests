@@ -3,12 +3,16 @@
 // A line of text, and the pixels that it takes up.
 pub data Writing { text: Text, left: F64, right: F64, top: F64, bottom: F64 }
 
+// A square mark or a round dot. Its radius includes its outline.
+pub data Shape { is_mark: Bool, x: F64, y: F64, radius: F64, fill: Text }
+
 pub data Sight {
   width: F64,
   height: F64,
   headings: List<Writing> = [],
   labels: List<Writing> = [],
   legend: List<Writing> = [],
+  shapes: List<Shape> = [],  // From the bottom to the top, without the legend's.
 }
 
 // The widths of ' ' to '~' in DejaVu Sans Bold, which is among the widest of the common fonts. They
@@ -51,11 +55,29 @@ fn read_writing(tag: Str, text: Str, origin: (F64, F64)) -> Writing {
   Writing { text, left, right: left + width, top: y - 0.93 * size, bottom: y + 0.24 * size }
 }
 
+// It's none for the background, and for a ring.
+fn read_shape(tag: Str, origin: (F64, F64)) -> Shape? {
+  fill = try attribute(tag, "fill")
+  if fill == "none" { return none }
+  is_mark = tag.starts_with("rect")
+  radius = if is_mark { -(try number(tag, "x")) } else { try number(tag, "r") }
+  Shape {
+    is_mark,
+    x: origin.0 + (number(tag, "cx") else 0.0),
+    y: origin.1 + (number(tag, "cy") else 0.0),
+    radius: radius + (number(tag, "stroke-width") else 0.0) / 2.0,
+    fill,
+  }
+}
+
 pub fn look_at(svg: Str) -> Sight {
   var sight = Sight { width: 0.0, height: 0.0 }, is_legend = false
   var origins: List<(F64, F64)> = [(0.0, 0.0)]
-  for piece in svg.replace("\"", "'").split('<') {
-    (tag, content) = piece.cut('>')
+  for piece in svg.split('<') {
+    // Only the legend's groups have single quotes.
+    if piece.starts_with("g transform='") { is_legend = true }
+    normalized = piece.replace("\"", "'")
+    (tag, content) = normalized.cut('>')
     origin = origins[origins.size - 1]
     match tag.cut(' ').0 {
       "svg" => {
@@ -64,9 +86,11 @@ pub fn look_at(svg: Str) -> Sight {
       }
       "g" => origins.push(translation(tag) else origin)
       "/g" => origins.truncate(origins.size - 1)
+      "rect" | "circle" => if not is_legend and read_shape(tag, origin) is some(shape) {
+        sight.shapes.push(shape)
+      }
       "text" => {
         writing = read_writing(tag, unescaped(content else ""), origin)
-        if attribute(tag, "x") == "16" and attribute(tag, "y") == "5" { is_legend = true }
         if is_legend {
           sight.legend.push(writing)
         } else if sight.headings.size < 2 {
@@ -91,3 +115,32 @@ pub fn Sight.cut_off(self) -> List<Writing> {
 }
 
 pub fn Sight.label_texts(self) -> List<Text> { @labels.map(label => label.text).sorted() }
+
+fn Shape.covers(self, at: (F64, F64)) -> Bool {
+  (across, down) = ((at.0 - @x).abs(), (at.1 - @y).abs())
+  @radius > if @is_mark { max(across, down) } else { (across * across + down * down).sqrt() }
+}
+
+// The color of the dot that's on top at a pixel, unless a mark hides it or it's too small to see.
+pub fn Sight.dot_at(self, at: (F64, F64)) -> Text? {
+  top = try @shapes.last_where(shape => shape.covers(at))
+  if top.is_mark or top.radius < 1.5 { none } else { top.fill }
+}
+
+pub type Look = open | closed | unclear
+
+// The mark on top at a pixel is dark if it's open and white if it's closed, and has to show around
+// any dot that's drawn over it.
+pub fn Sight.mark_at(self, at: (F64, F64)) -> Look {
+  top = @shapes.find_last_where(shape => shape.is_mark and shape.covers(at)) else return :unclear
+  mark = @shapes[top]
+  if @shapes[top + 1..].any(dot => dot.covers(at) and dot.radius > 0.6 * mark.radius) {
+    return :unclear
+  }
+
+  match mark.fill {
+    "#1d232a" => :open
+    "white" => :closed
+    else => :unclear
+  }
+}

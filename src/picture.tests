@@ -321,3 +321,33 @@ test "the title of any opening keeps the position" (name: Name, at: Point) {
   expect sight.cut_off() == []
   expect says(sight.headings[0].text, "Open ", office.name, " at ({at.x}, {at.y})", 22)
 }
+
+fn Scene.pixel(self, site: Point) -> (F64, F64) { View(@frame.area).mark(site) }
+
+fn are_within(pixels: F64, a: (F64, F64), b: (F64, F64)) -> Bool {
+  max((a.0 - b.0).abs(), (a.1 - b.1).abs()) < pixels
+}
+
+// Where two sites are a few pixels apart, their dots overlap as any others do.
+test "on any map, the people at each office's site show in their color" (scene: Scene) {
+  sight = scene.look()
+  before = scene.today()
+  after = impact.assess(before, scene.proposal()).after
+  crowds = List.filled_by(after.trips.size, i => {
+    move = Move { before: before.trips[i], after: after.trips[i] }
+    (
+      scene.pixel(move.before.place.at),
+      if move.before == move.after { Fate.stays } else { fate(move) },
+    )
+  })
+
+  for (pixel, own) in crowds {
+    expect crowds.any(((other_pixel, other)) => {
+      are_within(4.0, pixel, other_pixel)
+        and other.layer >= own.layer
+        and sight.dot_at(pixel) == other.color
+    })
+
+    expect sight.mark_at(pixel) != :unclear
+  }
+}

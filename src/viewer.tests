@@ -1,7 +1,7 @@
 // Reads a map's SVG back, to tell a test what someone who looks at it would see.
 
-// A line of text, and the pixels that it takes up.
-pub data Writing { text: Text, left: F64, right: F64, top: F64, bottom: F64 }
+// A line of text, the pixels that it takes up, and how many shapes were drawn before it.
+pub data Writing { text: Text, left: F64, right: F64, top: F64, bottom: F64, depth: Size }
 
 // A square mark or a round dot. Its radius includes its outline.
 pub data Shape { is_mark: Bool, x: F64, y: F64, radius: F64, fill: Text }
@@ -42,7 +42,7 @@ fn translation(tag: Str) -> (F64, F64)? {
   (try x.to_float(), try y?.to_float())
 }
 
-fn read_writing(tag: Str, text: Str, origin: (F64, F64)) -> Writing {
+fn read_writing(tag: Str, text: Str, origin: (F64, F64), depth: Size) -> Writing {
   (x, y) = (origin.0 + (number(tag, "x") else 0.0), origin.1 + (number(tag, "y") else 0.0))
   size = number(tag, "font-size") else 14.0
   width = real_width(text, size)
@@ -52,7 +52,7 @@ fn read_writing(tag: Str, text: Str, origin: (F64, F64)) -> Writing {
     else => x
   }
 
-  Writing { text, left, right: left + width, top: y - 0.93 * size, bottom: y + 0.24 * size }
+  Writing { text, left, right: left + width, top: y - 0.93 * size, bottom: y + 0.24 * size, depth }
 }
 
 // It's none for the background, and for a ring.
@@ -90,7 +90,7 @@ pub fn look_at(svg: Str) -> Sight {
         sight.shapes.push(shape)
       }
       "text" => {
-        writing = read_writing(tag, unescaped(content else ""), origin)
+        writing = read_writing(tag, unescaped(content else ""), origin, sight.shapes.size)
         if is_legend {
           sight.legend.push(writing)
         } else if sight.headings.size < 2 {
@@ -121,10 +121,16 @@ fn Shape.covers(self, at: (F64, F64)) -> Bool {
   @radius > if @is_mark { max(across, down) } else { (across * across + down * down).sqrt() }
 }
 
-// The color of the dot that's on top at a pixel, unless a mark hides it or it's too small to see.
+// Whether a label is drawn over that shape, at a pixel.
+fn Sight.is_overwritten(self, shape: Size, at: (F64, F64)) -> Bool {
+  @labels.any(it => it.depth > shape and it.left < at.0 < it.right and it.top < at.1 < it.bottom)
+}
+
+// The color of the dot that's on top at a pixel, unless it's hidden or too small to see.
 pub fn Sight.dot_at(self, at: (F64, F64)) -> Text? {
-  top = try @shapes.last_where(shape => shape.covers(at))
-  if top.is_mark or top.radius < 1.5 { none } else { top.fill }
+  top = try @shapes.find_last_where(shape => shape.covers(at))
+  dot = @shapes[top]
+  if dot.is_mark or dot.radius < 1.5 or @is_overwritten(top, at) { none } else { dot.fill }
 }
 
 pub type Look = open | closed | unclear

@@ -29,6 +29,7 @@
 12. Rounding changes nobody's office or trip, and no figure outside today's People column.
 13. No line of an input file is ever taken as part of another row.
 14. All of the map's text is inside the picture. Only a name is ever shortened.
+15. On the map, no mark hides the people at its site.
 
 ## Other rules
 - A new office is listed last, so it wins no ties. A plan's are listed in its order, and an office

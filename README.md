@@ -68,6 +68,9 @@ region of each closed or moved office, and marks the sites that they leave.
 With 1,200 offices and a million points, a plan of a hundred changes takes about as long as a closure.
 
 ## The map
+An open office's mark is a dark square, and a site that's been left is a white one with a red border.
+People who live at an office's site show as a small dot of their color inside its mark.
+
 All text is inside the picture. If a label or a heading is too wide for it, the name is shortened
 with "…", but never a position, "(closed)" or "(moved)".
 

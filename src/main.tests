@@ -1080,22 +1080,26 @@ fn World.marks_for_ground(self) -> List<Text> {
   ground + spurs + former.map(outline => "former {in_pixels(outline.corners)}")
 }
 
+fn World.homes_bottom_first(self) -> List<Home> {
+  @homes.sorted_by(home => (@is_reassigned(home) or @extra(home) != 0, @extra(home) > 0))
+}
+
+fn World.dot(self, home: Home) -> Text {
+  color = match @extra(home).sign() {
+    1 => "#d1352b"
+    -1 => "#1568c4"
+    else => if @is_reassigned(home) { "#9a6a00" } else { "#5b6570" }
+  }
+
+  "circle {pixel(home.x, home.y)} {color}"
+}
+
 fn World.marks_for_people(self) -> List<Text> {
-  World { sites, homes, after, .. } = self
+  World { homes, after, .. } = self
   var dots = List<Text>()
-  bottom_first = homes.sorted_by(home => {
-    (@is_reassigned(home) or @extra(home) != 0, @extra(home) > 0)
-  })
-
-  for home in bottom_first {
+  for home in @homes_bottom_first() {
     (office, length) = (chosen(after, home), trip(after, home))
-    color = match (length - trip(sites, home)).sign() {
-      1 => "#d1352b"
-      -1 => "#1568c4"
-      else => if @is_reassigned(home) { "#9a6a00" } else { "#5b6570" }
-    }
-
-    dots.push("circle {pixel(home.x, home.y)} {color}")
+    dots.push(@dot(home))
     dots.push("{crowd(home.people)} at ({home.x}, {home.y}), {length} from {office.name}")
   }
 
@@ -1117,6 +1121,10 @@ fn World.expect_map(self) {
         "{site.name} (closed)"
       }
     )
+  }
+
+  for home in @homes_bottom_first() {
+    if (@sites + @after).any(site => blocks(site, home) == 0) { expected.push(@dot(home)) }
   }
 
   with_tool(() => { expect marks(@run("map offices people")) == expected })

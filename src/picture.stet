@@ -19,6 +19,7 @@ const legend_line_height = 28.0
 const legend_gap = 17.0
 const largest_dot = 13.0
 const smallest_dot = 1.5
+const resident_dot = 4.5
 const picture_width = 1040  // This is the map and its margins.
 const font_size = 14
 const title_size = 22
@@ -102,8 +103,10 @@ fn draw(title: Phrase, today: Network, impact: Impact, changed: [Size], view: Vi
   former = changed.filter_map(office => regions.region(today, office, view.area).outline)
   layers += former.map(outline => former_outline(view.points(outline)))
 
-  layers += draw_people(impact, view)
+  fates = Map.of(impact.moves, move => (move.before.place.at, fate(move)))
+  layers += draw_people(impact.after, fates, view)
   layers += draw_offices(today, network, view)
+  layers += draw_residents(today.offices + network.offices, impact.after, fates, view)
   lines = wrap(legend_keys(impact, has_former: not changed.is_empty()))
   for i, keys in lines {
     y = heading_height + view.height() + 40.0 + F64(i) * legend_line_height
@@ -158,16 +161,15 @@ fn draw_spurs(region: Region, network: Network, view: View) -> List<Html> {
 }
 
 // A dot's area shows its population, down to a least size. Dots shrink as they crowd.
-fn draw_people(impact: Impact, view: View) -> List<Html> {
-  trips = impact.after.trips
-  worst = impact.after.worst_served() else return []
+fn draw_people(after: Coverage, fates: Map<Point, Fate>, view: View) -> List<Html> {
+  trips = after.trips
+  worst = after.worst_served() else return []
   most = trips.map(trip => trip.place.people).max() else panic("the worst trip is one of them")
   count = F64(trips.size)
 
   // In a thin area, the dots are spread along a line.
   spacing = max((view.width() * view.height() / count).sqrt(), map_size / count)
   largest = min(0.45 * spacing, largest_dot)
-  fates = Map.of(impact.moves, move => (move.before.place.at, fate(move)))
 
   var layers = List.filled(Fate.all.size, List<Html>())
   for trip in trips {
@@ -175,7 +177,7 @@ fn draw_people(impact: Impact, view: View) -> List<Html> {
     (x, y) = view.pixel(Corner.of(at))
     radius = max(largest * (F64(people) / F64(most)).sqrt(), min(smallest_dot, largest / 2.0))
     shown = fates.get(at) else Fate.stays
-    office = impact.after.network.offices[trip.office].name
+    office = after.network.offices[trip.office].name
     layers[shown.layer].push(
       "<circle cx='{x}' cy='{y}' r='{rounded(radius)}' fill='{shown.color}' fill-opacity='0.7'><title>{describe_people(people)} at {at.text()}, {trip.length} from {office}</title></circle>\n"
     )
@@ -186,6 +188,21 @@ fn draw_people(impact: Impact, view: View) -> List<Html> {
   (x, y) = view.pixel(Corner.of(worst.place.at))
   dots.push(worst_ring(x, y, largest_dot + 3.0))
   dots
+}
+
+// A mark can cover the whole dot of the people at its site, so they get a small one on top of it.
+fn draw_residents(
+  offices: [Office],
+  after: Coverage,
+  fates: Map<Point, Fate>,
+  view: View,
+) -> List<Html> {
+  marked = Set.of(offices.map(office => view.area.closest_point(office.at)))
+  homes = after.trips.filter(trip => marked.has(trip.place.at)).map(trip => trip.place.at)
+  residents = homes.map(at => (view.mark(at), fates.get(at) else Fate.stays))
+  residents.sorted_by(((_, shown)) => shown.layer).map((((x, y), shown)) => {
+    "<circle cx='{x}' cy='{y}' r='{resident_dot}' fill='{shown.color}' stroke='white' stroke-width='1' pointer-events='none'/>\n"
+  })
 }
 
 // What the map shows happening to an office at one site.
@@ -312,7 +329,7 @@ fn draw_keys(keys: [Entry], y: F64) -> List<Html> {
 
 fn office_mark(is_open: Bool) -> Html {
   (fill, stroke) = if is_open { ("#1d232a", "white") } else { ("white", "#d1352b") }
-  "<rect x='-6' y='-6' width='12' height='12' fill='{fill}' stroke='{stroke}' stroke-width='2'/>"
+  "<rect x='-8' y='-8' width='16' height='16' fill='{fill}' stroke='{stroke}' stroke-width='2'/>"
 }
 
 fn hatching(points: Str, title: Str) -> Html {

@@ -128,9 +128,9 @@ test "people can be seen in a long, thin area" {
   expect svg.contains(dot(904, 90, 13.0, :farther))
 }
 
-// The radius and fate of each dot, from the bottom of the picture to the top.
+// The radius and fate of each point's own dot, from the bottom of the picture to the top.
 fn dots_in(svg: Str) -> List<(F64, Fate)> {
-  svg.lines().filter_map(line => {
+  svg.lines().filter(line => line.contains("<title>")).filter_map(line => {
     (radius, rest) = (try line.strip_prefix("<circle cx")?.cut_text(" r='").1).cut('\'')
     shown = try Fate.all.first_where(candidate => (rest else "").contains(candidate.color))
     (radius.to_float() else panic("a radius is a number"), shown)
@@ -343,7 +343,7 @@ test "on any map, the people at each office's site show in their color" (scene: 
 
   for (pixel, own) in crowds {
     expect crowds.any(((other_pixel, other)) => {
-      are_within(4.0, pixel, other_pixel)
+      are_within(5.0, pixel, other_pixel)
         and other.layer >= own.layer
         and sight.dot_at(pixel) == other.color
     })

@@ -185,6 +185,7 @@ test "a long plan name is shortened in the title" {
 }
 
 // In this area, one unit is 48 pixels.
+const center_pixel = (328.0, 330.0)
 const east_pixel = (904.0, 330.0)
 
 test "people at an office's site show in their color, and so does its mark" {
@@ -192,6 +193,34 @@ test "people at an office's site show in their color, and so does its mark" {
   expect (closure.dot_at(east_pixel), closure.mark_at(east_pixel)) == (Fate.farther.color, :closed)
   as_it_is = look_at(draw_today(review([]), review_area))
   expect (as_it_is.dot_at(east_pixel), as_it_is.mark_at(east_pixel)) == (Fate.stays.color, :open)
+}
+
+test "a shared site looks open while either office stays, and has both labels" {
+  before = review([office_at("Annex", 6, 5)])
+  away = Change.move(Point { x: 12, y: 8 })
+  (center, annex, labels): (Change, Change, List<Text>) = each(
+    (:keep, :close, ["Center", "Annex (closed)"]),
+    (:close, :keep, ["Center (closed)", "Annex"]),
+    (:keep, away, ["Center", "Annex (moved)", "Annex"]),
+    (away, :keep, ["Center (moved)", "Center", "Annex"]),
+    (:keep, :keep, ["Center", "Annex"]),
+  )
+  var maps: List<Text> = [
+    draw_proposal(
+      before,
+      :plan("p", Plan { changes: [:keep, center, :keep, annex], openings: [] }),
+      review_area,
+    ),
+  ]
+  if center is :close { maps.push(draw_proposal(before, :close(1), review_area)) }
+  if annex is :close { maps.push(draw_proposal(before, :close(3), review_area)) }
+  if center == annex { maps.push(draw_today(before, review_area)) }
+
+  for sight in maps.map(svg => look_at(svg)) {
+    expect sight.mark_at(center_pixel) == :open
+    expect sight.overprinted() == []
+    expect sight.label_texts() == (labels + ["West", "East"]).sorted()
+  }
 }
 
 // Generated maps. Their offices are often on one site, close together or outside the area.

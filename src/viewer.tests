@@ -150,3 +150,18 @@ pub fn Sight.mark_at(self, at: (F64, F64)) -> Look {
     else => :unclear
   }
 }
+
+// The pieces of text that are printed over one another.
+pub fn Sight.overprinted(self) -> List<(Text, Text)> {
+  all = @writings()
+  var pairs = List<(Text, Text)>()
+  for i, a in all {
+    for b in all[..i] {
+      if a.left < b.right and b.left < a.right and a.top < b.bottom and b.top < a.bottom {
+        pairs.push((a.text, b.text))
+      }
+    }
+  }
+
+  pairs
+}

@@ -1,6 +1,6 @@
 import ./fixtures { network_at, places_at }
 import ./network { Change, Office, Plan }
-import ./viewer { Sight, look_at }
+import ./viewer { Sight, Writing, look_at }
 
 // One unit is 96 pixels, and the north-west corner is at (40, 90).
 const field = Area { west: 0, south: 0, east: 10, north: 5 }
@@ -297,7 +297,7 @@ fn Scene.proposal(self) -> Proposal {
 fn Scene.look(self) -> Sight { look_at(draw_proposal(@today(), @proposal(), @frame.area)) }
 
 // What the map should say of an office at one site. Its label is `name` and then `rest`.
-data Role { name: Text, rest: Text, at: Point }
+data Role { name: Text, rest: Text, at: Point, is_open: Bool }
 
 fn Scene.roles(self) -> List<Role> {
   @offices().flat_map(((office, future)) => {
@@ -311,6 +311,7 @@ fn Scene.roles(self) -> List<Role> {
       name: office.name,
       rest: if @frame.area.has(at) { note } else { ", outside at ({at.x}, {at.y}){note}" },
       at,
+      is_open: note == "",
     })
   })
 }
@@ -339,9 +340,7 @@ test "on any map, all text is inside the picture, and only a long name is shorte
 
   roles = scene.roles()
   expect not sight.labels.is_empty()
-  for label in sight.labels {
-    expect roles.any(role => says(label.text, "", role.name, role.rest, 14))
-  }
+  for label in sight.labels { expect roles.any(role => role.is_named_by(label)) }
 }
 
 test "the title of any opening keeps the position" (name: Name, at: Point) {
@@ -378,5 +377,45 @@ test "on any map, the people at each office's site show in their color" (scene: 
     })
 
     expect sight.mark_at(pixel) != :unclear
+  }
+}
+
+test "on any map, a site with an open office looks open, and one with none nearby looks closed" (
+  scene: Scene,
+) {
+  sight = scene.look()
+  roles = scene.roles()
+  for role in roles {
+    pixel = scene.pixel(role.at)
+    if role.is_open {
+      expect sight.mark_at(pixel) == :open
+    } else if not roles.any(
+      other => other.is_open and are_within(10.0, pixel, scene.pixel(other.at))
+    ) {
+      expect sight.mark_at(pixel) == :closed
+    }
+  }
+}
+
+fn Role.is_named_by(self, label: Writing) -> Bool { says(label.text, "", @name, @rest, 14) }
+
+fn is_near(label: Writing, pixel: (F64, F64), across: F64, down: F64) -> Bool {
+  label.left - across < pixel.0 < label.right + across
+    and label.top - down < pixel.1 < label.bottom + down
+}
+
+test "on any map, no text is printed over other text, and a label is missing only in a crowd" (
+  scene: Scene,
+) {
+  sight = scene.look()
+  expect sight.overprinted() == []
+  for role in scene.roles() {
+    pixel = scene.pixel(role.at)
+    if not sight.labels.any(
+      label => role.is_named_by(label) and is_near(label, pixel, 400.0, 70.0)
+    ) {
+      rivals = sight.labels.filter(label => is_near(label, pixel, 1040.0, 35.0))
+      expect rivals.any(label => label.top < pixel.1) and rivals.any(label => label.top > pixel.1)
+    }
   }
 }

@@ -140,9 +140,8 @@ pub type Look = open | closed | unclear
 pub fn Sight.mark_at(self, at: (F64, F64)) -> Look {
   top = @shapes.find_last_where(shape => shape.is_mark and shape.covers(at)) else return :unclear
   mark = @shapes[top]
-  if @shapes[top + 1..].any(dot => dot.covers(at) and dot.radius > 0.6 * mark.radius) {
-    return :unclear
-  }
+  is_blotted = @shapes[top + 1..].any(dot => dot.covers(at) and dot.radius > 0.6 * mark.radius)
+  if is_blotted or @is_overwritten(top, at) { return :unclear }
 
   match mark.fill {
     "#1d232a" => :open

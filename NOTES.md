@@ -29,7 +29,8 @@
 12. Rounding changes nobody's office or trip, and no figure outside today's People column.
 13. No line of an input file is ever taken as part of another row.
 14. All of the map's text is inside the picture. Only a name is ever shortened.
-15. On the map, no mark hides the people at its site.
+15. On the map, a site with an open office looks open, and no mark hides the people at its site.
+16. Every label that's drawn is clear of every other label.
 
 ## Other rules
 - A new office is listed last, so it wins no ties. A plan's are listed in its order, and an office
@@ -72,7 +73,6 @@
 - On the map, people who are affected are drawn over the rest, and those who travel farther over all.
 - On the map, an office that's moved to where it stands has its former region outlined, but isn't
   marked "(moved)".
-- On the map, a new or moved office is drawn over a site that's been left. That site's label goes
-  below its mark if such an office is near enough to cover it.
+- On the map, open offices are drawn over sites that have been left, and all marks over the labels.
 - The map's title and "Worst served" line start at its left margin, and are shortened to fit from there.
 - The map's legend takes a second line if it needs one.

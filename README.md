@@ -69,7 +69,13 @@ With 1,200 offices and a million points, a plan of a hundred changes takes about
 
 ## The map
 An open office's mark is a dark square, and a site that's been left is a white one with a red border.
-People who live at an office's site show as a small dot of their color inside its mark.
+People who live at an office's site show as a small dot of their color inside its mark. A site
+looks open as long as any office there is.
+
+A label goes above its mark if it can. To keep clear of other labels and marks, it may go below,
+beside, or a little way off with a line to its mark. If it has no room there that's clear of the other
+labels, it's left out. Every office keeps a mark, which shows its whole label on hover, along with
+those of any marks that it covers.
 
 All text is inside the picture. If a label or a heading is too wide for it, the name is shortened
 with "…", but never a position, "(closed)" or "(moved)".

@@ -5,6 +5,7 @@ import ./fixtures { Small, network_at }
 import ./grid { Coordinate }
 import ./regions { Region }
 import ./shapes { Corner }
+import ./viewer { look_at }
 
 const offices = "name,x,y\nWest,0,0\nMid,10,0\nEast,20,0\n"
 const population = "x,y,people\n1,0,10\n5,0,20\n9,0,3000\n14,0,40\n20,7,1\n"
@@ -1021,7 +1022,7 @@ fn attribute(tag: Str, name: Str) -> Text {
   rest.cut('\'').0
 }
 
-// Each shape and each piece of text on a map, in order, as far as the legend.
+// Each heading, shape and hover text on a map, in order, as far as the legend.
 fn marks(svg: Str) -> List<Text> {
   drawing = svg.cut_text("<g transform='translate(49 ").0.replace("\"", "'")
   var found = List<Text>()
@@ -1044,7 +1045,7 @@ fn marks(svg: Str) -> List<Text> {
       found.push("circle {attribute(tag, "cx")},{attribute(tag, "cy")} {attribute(tag, "fill")}")
     } else if tag.starts_with("g transform") {
       found.push("office {attribute(tag, "transform")}")
-    } else if tag.starts_with("title") or tag.starts_with("text") {
+    } else if tag.starts_with("title") or (tag.starts_with("text") and not tag.contains("anchor")) {
       found.push(tag.cut('>').1 else "")
     }
   }
@@ -1107,27 +1108,44 @@ fn World.marks_for_people(self) -> List<Text> {
   dots
 }
 
+fn World.label(self, site: Site) -> Text {
+  if @after.has(site) {
+    site.name
+  } else if @after.any(other => other.name == site.name) {
+    "{site.name} (moved)"
+  } else {
+    "{site.name} (closed)"
+  }
+}
+
 fn World.expect_map(self) {
   var expected =
     [@title, worst_served_line(@after, @homes)] + @marks_for_ground() + @marks_for_people()
-  for site in @sites + @after.filter(site => not @sites.has(site)) {
+  all = (@sites + @after.filter(site => not @sites.has(site))).sorted_by(site => @after.has(site))
+  for site in all {
+    here = all.filter(other => (other.x, other.y) == (site.x, site.y))
+    covered = if here.last() == site { here[..here.size - 1] } else { here[..0] }
     expected.push("office translate({pixel(site.x, site.y).replace(",", " ")})")
-    expected.push(
-      if @after.has(site) {
-        site.name
-      } else if @after.any(other => other.name == site.name) {
-        "{site.name} (moved)"
-      } else {
-        "{site.name} (closed)"
-      }
-    )
+    expected.push(([site] + covered).map(named => @label(named)).join("\n"))
   }
 
   for home in @homes_bottom_first() {
     if (@sites + @after).any(site => blocks(site, home) == 0) { expected.push(@dot(home)) }
   }
 
-  with_tool(() => { expect marks(@run("map offices people")) == expected })
+  with_tool(() => {
+    svg = @run("map offices people")
+    expect marks(svg) == expected
+
+    // An office that has its site to itself is 96 pixels from any other, so its label has room.
+    shown = look_at(svg).label_texts()
+    expect shown.all(text => all.any(site => @label(site) == text))
+    for site in all {
+      if all.count(other => (other.x, other.y) == (site.x, site.y)) == 1 {
+        expect shown.has(@label(site))
+      }
+    }
+  })
 }
 
 test "the map shows the regions, people and offices as a proposal would leave them" (

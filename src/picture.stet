@@ -3,6 +3,7 @@ import markup
 import ./coverage { Coverage, Place }
 import ./grid { Area, Point }
 import ./impact { Impact, Move, Proposal }
+import ./labels { Label, Layout }
 import ./lettering
 import ./names { Phrase }
 import ./network { Network, Office }
@@ -23,7 +24,9 @@ const resident_dot = 4.5
 const picture_width = 1040  // This is the map and its margins.
 const font_size = 14
 const title_size = 22
-const label_margin = 4
+const label_overhang = 28  // How far labels may go above and below the map.
+const mark_radius = 9.0
+const mark_reach = 10  // From the center of a mark to just outside it.
 
 const region_colors: List<Text> = [
   "#cfe3f5", "#fbe3c0", "#d5ecd0", "#e6d9f0", "#fbf3bd", "#c9ebe7",
@@ -59,8 +62,7 @@ fn View.pixel(self, corner: Corner) -> (F64, F64) {
   (rounded(margin + x), rounded(heading_height + y))
 }
 
-// An office outside the area is marked at the nearest point of the edge.
-fn View.mark(self, site: Point) -> (F64, F64) { @pixel(Corner.of(@area.closest_point(site))) }
+fn View.point(self, at: Point) -> (F64, F64) { @pixel(Corner.of(at)) }
 
 fn rounded(pixels: F64) -> F64 { (pixels * 100.0).round() / 100.0 }
 
@@ -105,8 +107,12 @@ fn draw(title: Phrase, today: Network, impact: Impact, changed: [Size], view: Vi
 
   fates = Map.of(impact.moves, move => (move.before.place.at, fate(move)))
   layers += draw_people(impact.after, fates, view)
-  layers += draw_offices(today, network, view)
-  layers += draw_residents(today.offices + network.offices, impact.after, fates, view)
+
+  // Marks go over labels, so that no label can hide whether a site is open.
+  marks = office_marks(today, network, view.area)
+  layers += place_labels(marks, view).labels.map(draw_label)
+  layers += draw_marks(marks, view)
+  layers += draw_residents(marks, impact.after, fates, view)
   lines = wrap(legend_keys(impact, has_former: not changed.is_empty()))
   for i, keys in lines {
     y = heading_height + view.height() + 40.0 + F64(i) * legend_line_height
@@ -174,7 +180,7 @@ fn draw_people(after: Coverage, fates: Map<Point, Fate>, view: View) -> List<Htm
   var layers = List.filled(Fate.all.size, List<Html>())
   for trip in trips {
     Place { at, people } = trip.place
-    (x, y) = view.pixel(Corner.of(at))
+    (x, y) = view.point(at)
     radius = max(largest * (F64(people) / F64(most)).sqrt(), min(smallest_dot, largest / 2.0))
     shown = fates.get(at) else Fate.stays
     office = after.network.offices[trip.office].name
@@ -185,21 +191,21 @@ fn draw_people(after: Coverage, fates: Map<Point, Fate>, view: View) -> List<Htm
 
   var dots = List<Html>()
   for layer in take layers { dots.append(layer) }
-  (x, y) = view.pixel(Corner.of(worst.place.at))
+  (x, y) = view.point(worst.place.at)
   dots.push(worst_ring(x, y, largest_dot + 3.0))
   dots
 }
 
 // A mark can cover the whole dot of the people at its site, so they get a small one on top of it.
 fn draw_residents(
-  offices: [Office],
+  marks: [Mark],
   after: Coverage,
   fates: Map<Point, Fate>,
   view: View,
 ) -> List<Html> {
-  marked = Set.of(offices.map(office => view.area.closest_point(office.at)))
+  marked = Set.of(marks.map(mark => mark.at))
   homes = after.trips.filter(trip => marked.has(trip.place.at)).map(trip => trip.place.at)
-  residents = homes.map(at => (view.mark(at), fates.get(at) else Fate.stays))
+  residents = homes.map(at => (view.point(at), fates.get(at) else Fate.stays))
   residents.sorted_by(((_, shown)) => shown.layer).map((((x, y), shown)) => {
     "<circle cx='{x}' cy='{y}' r='{resident_dot}' fill='{shown.color}' stroke='white' stroke-width='1' pointer-events='none'/>\n"
   })
@@ -212,10 +218,22 @@ table Standing | is_open: Bool | note: Str {
   moved        | false         | " (moved)"
 }
 
-// Today's sites come first, so that one that's been left never hides a new or moved office.
-fn draw_offices(today: Network, after: Network, view: View) -> List<Html> {
-  arrivals = after.arrivals(since: today)
-  var marks = List<Html>()
+// An office at one site. A moved office has two marks.
+data Mark { at: Point, label: Phrase, is_open: Bool }
+
+// An office outside the area is marked at the nearest point of the edge, and its label has its real
+// position.
+fn Mark.new(office: Office, standing: Standing, area: Area) -> Mark {
+  position = if area.has(office.at) { "" } else { ", outside at {office.at}" }
+  Mark {
+    at: area.closest_point(office.at),
+    label: Phrase { name: office.name, after: "{position}{standing.note}" },
+    is_open: standing.is_open,
+  }
+}
+
+fn office_marks(today: Network, after: Network, area: Area) -> List<Mark> {
+  var marks = List<Mark>()
   for i, office in today.offices {
     standing: Standing = if after.is_unchanged(i, since: today) {
       :open
@@ -225,47 +243,83 @@ fn draw_offices(today: Network, after: Network, view: View) -> List<Html> {
       :closed
     }
 
-    is_crowded =
-      not standing.is_open and arrivals.any(arrival => covers_label(arrival.at, office.at, view))
-    marks.push(draw_office(office, standing, view, is_label_below: is_crowded))
+    marks.push(Mark(office, standing, area))
   }
 
-  marks + arrivals.map(arrival => draw_office(after.offices[arrival.office], :open, view))
+  marks + after.arrivals(since: today).map(site => Mark(after.offices[site.office], :open, area))
 }
 
-// Whether one office's mark or label could cover the label above another's.
-fn covers_label(site: Point, other: Point, view: View) -> Bool {
-  ((x, y), (other_x, other_y)) = (view.mark(site), view.mark(other))
-  (x - other_x).abs() < 4.0 * margin and -32.0 < y - other_y < 16.0
+// Open offices are on top, so that a site that's been left never hides one.
+fn draw_marks(marks: [Mark], view: View) -> List<Html> {
+  stack = marks.sorted_by(mark => mark.is_open)
+  centers = stack.map(mark => view.point(mark.at))
+
+  // The pointer only finds the top mark, so that one also names the offices that it covers.
+  var hovers = stack.map(mark => mark.label.text())
+  for i, (x, y) in centers {
+    top = centers.find_last_where(
+      other => max((other.0 - x).abs(), (other.1 - y).abs()) < mark_radius
+    ) else panic("a mark covers its own center")
+    if top != i { hovers[top].add("\n{stack[i].label}") }
+  }
+
+  List.filled_by(stack.size, i => {
+    (x, y) = centers[i]
+    """
+      <g transform="translate({x} {y})"><title>{hovers[i]}</title>{office_mark(stack[i].is_open)}</g>
+
+      """
+  })
 }
 
-// The label of an office outside the area has its real position.
-fn draw_office(
-  office: Office,
-  standing: Standing,
-  view: View,
-  is_label_below: Bool = false,
-) -> Html {
-  (x, y) = view.mark(office.at)
-  position = if view.area.has(office.at) { "" } else { ", outside at {office.at}" }
-  phrase = Phrase { name: office.name, after: "{position}{standing.note}" }
-  label = lettering.fit(phrase, font_size, room: picture_width - 2 * label_margin)
+fn Mark.box(self, view: View) -> labels.Box {
+  (x, y) = view.point(@at)
+  labels.Box {
+    left: whole(x) - mark_reach,
+    top: whole(y) - mark_reach,
+    right: whole(x) + mark_reach,
+    bottom: whole(y) + mark_reach,
+  }
+}
 
-  // A label near the side of the picture runs inward from there.
-  reach = lettering.width(label, font_size).ceil_div(2) + label_margin
-  (anchor, label_x) = if whole(x) < reach {
-    ("start", label_margin)
-  } else if whole(x) + reach > picture_width {
-    ("end", picture_width - label_margin)
+fn place_labels(marks: [Mark], view: View) -> Layout {
+  // Labels have all of the picture between the heading and the legend.
+  room = labels.Box {
+    left: 0,
+    top: whole(heading_height) - label_overhang,
+    right: picture_width,
+    bottom: whole(heading_height + view.height()) + label_overhang,
+  }
+
+  boxes = marks.map(mark => mark.box(view))
+  var layout = Layout(room)
+  for mark in marks {
+    text = lettering.fit(mark.label, font_size, room: picture_width - 2 * labels.padding)
+    width = lettering.width(text, font_size) + 2 * labels.padding
+    layout.add(text, labels.spots_around(mark.box(view), width, room), boxes)
+  }
+
+  layout
+}
+
+fn draw_label(label: Label) -> Html {
+  labels.Spot { box, anchor, leader } = label.spot
+  x = match anchor {
+    :start => box.left + labels.padding
+    :middle => (box.left + box.right) / 2
+    :end => box.right - labels.padding
+  }
+
+  leader_x = (leader.left + leader.right) / 2
+  line: Html = if leader.top < leader.bottom {
+    "<path d='M{leader_x} {leader.top}V{leader.bottom}' stroke='#1d232a' stroke-width='2'/>"
   } else {
-    ("middle", whole(x))
+    ""
   }
 
-  baseline = if is_label_below { 22 } else { -12 }
   """
-    <g transform="translate({x} {y})">{office_mark(standing.is_open)}
-    <text y="{baseline}" x="{rounded(F64(label_x) - x)}" text-anchor="{anchor}" font-weight="bold" stroke="white" stroke-width="3"
-      stroke-linejoin="round" paint-order="stroke">{label}</text></g>
+    {line}<text x="{x}" y="{box.top + font_size}" text-anchor="{anchor.name}" font-weight="bold"
+      stroke="white" stroke-width="3" stroke-linejoin="round" paint-order="stroke">{label.text}</text>
 
     """
 }

@@ -28,9 +28,9 @@ test "a closure's map shows the former region, and who travels farther" {
     former_outline("40,570 1000,570 1000,474 328,474 136,282 136,90 40,90").text()
   )
   expect svg.contains("points='40,570 1000,570 1000,90 40,90'><title>3,3</title>")
-  expect not svg.contains("<title>1,1")
+  expect svg.count("<title>1,1") == 1 and svg.contains("<title>1,1 (closed)</title>")
   expect svg.contains("1,1 (closed)")
-  expect svg.contains("translate(136 474)\">{office_mark(is_open: false).text()}")
+  expect look_at(svg).mark_at((136.0, 474.0)) == :closed
   expect ["former region", "travel farther", "move, same trip"].all(key => svg.contains(key))
   expect not svg.contains("travel less")
   expect svg.contains(dot(40, 570, 13.0, :farther))
@@ -53,8 +53,8 @@ test "a move's map marks the site that's left, and colors those who keep their o
   expect svg.contains(
     former_outline("40,570 1000,570 1000,474 328,474 136,282 136,90 40,90").text()
   )
-  expect svg.contains("translate(136 474)\">{office_mark(is_open: false).text()}")
-  expect svg.contains("translate(40 570)\">{office_mark(is_open: true).text()}")
+  expect look_at(svg).mark_at((136.0, 474.0)) == :closed
+  expect look_at(svg).mark_at((40.0, 570.0)) == :open
   expect [">1,1 (moved)<", ">1,1</text>", "former region"].all(text => svg.contains(text))
   expect svg.contains(dot(40, 570, 13.0, :nearer))
 }
@@ -70,16 +70,27 @@ fn number_after(text: Str, start: Str) -> F64 {
   rest.split_in(ascii_set(" )\"")).first()?.to_float() else panic("a number follows")
 }
 
-test "a site that's left has its label below just if another office would cover it" {
-  (change, openings, baseline): (Change, List<Office>, F64) = each(
-    (:move(Point { x: 2, y: 1 }), [], 22.0),
-    (:close, [Office { name: "New", at: Point { x: 1, y: 1 } }], 22.0),
-    (:move(Point { x: 1, y: 2 }), [], -12.0),
-    (:move(Point { x: 9, y: 1 }), [], -12.0),
+test "a label goes below its mark just if another is in the way above" {
+  (change, openings, below): (Change, List<Office>, List<Text>) = each(
+    (:move(Point { x: 2, y: 1 }), [], []),
+    (:close, [Office { name: "New", at: Point { x: 1, y: 1 } }], ["New"]),
+    (:move(Point { x: 1, y: 2 }), [], []),
+    (:move(Point { x: 9, y: 1 }), [], []),
   )
-  svg = draw_plan(Plan { changes: [change, :keep], openings })
-  expect number_after(svg, "{office_mark(is_open: false).text()}\n<text y=\"") == baseline
-  expect svg.count("<text y=\"-12\"") == if baseline > 0.0 { 2 } else { 3 }
+  sight = look_at(draw_plan(Plan { changes: [change, :keep], openings }))
+  expect sight.labels.size == 3 and sight.overprinted() == []
+  expect sight.labels.filter(label => label.bottom > 474.0).map(label => label.text) == below
+}
+
+test "a label keeps off a mark, and four offices at a site are all labeled" {
+  more = [office_at("Annex", 6, 5), office_at("Depot", 6, 5), office_at("Desk", 6, 5)]
+  sight = look_at(draw_today(review(more), review_area))
+  expect sight.labels.size == 6 and sight.overprinted() == []
+
+  // Here a unit is 24 pixels, so North's mark is where Center's label would be.
+  wide = Area { ..review_area, east: 40 }
+  stacked = look_at(draw_today(review([office_at("North", 6, 6)]), wide))
+  expect stacked.labels.filter(label => label.top > 210.0).map(label => label.text) == ["Center"]
 }
 
 test "the whole legend fits in the picture, whichever keys it has" {
@@ -350,7 +361,9 @@ test "the title of any opening keeps the position" (name: Name, at: Point) {
   expect says(sight.headings[0].text, "Open ", office.name, " at ({at.x}, {at.y})", 22)
 }
 
-fn Scene.pixel(self, site: Point) -> (F64, F64) { View(@frame.area).mark(site) }
+fn Scene.pixel(self, site: Point) -> (F64, F64) {
+  View(@frame.area).point(@frame.area.closest_point(site))
+}
 
 fn are_within(pixels: F64, a: (F64, F64), b: (F64, F64)) -> Bool {
   max((a.0 - b.0).abs(), (a.1 - b.1).abs()) < pixels

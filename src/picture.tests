@@ -234,6 +234,29 @@ test "a shared site looks open while either office stays, and has both labels" {
   }
 }
 
+test "a map of 1,200 offices shows the regions, the closed office and who travels farther" {
+  set_time_limit(120s)
+  offices = List.filled_by(1200, i => office_at("Office {i}", i * i % 997, 37 * i % 991))
+  places =
+    List.filled_by(40_000, i => Place { at: Point { x: i / 200 * 5, y: i % 200 * 5 }, people: 3 })
+  before = Coverage(Network.of(offices) else panic("there are offices"), places)
+  view = View(Area { west: 0, south: 0, east: 1000, north: 1000 })
+  sight = look_at(draw_proposal(before, :close(20), view.area))
+
+  expect sight.labels.size == 1 and sight.labels[0].text == "Office 20 (closed)"
+  expect sight.mark_at(view.point(offices[20].at)) == :closed
+
+  // The marks take up less than a tenth of the map, and none of them is on the label.
+  marks = sight.shapes.filter(shape => shape.is_mark)
+  expect marks.size == 1200
+  expect marks.sum(mark => 4.0 * mark.radius * mark.radius) < 0.1 * map_size * map_size
+  expect not marks.any(mark => is_near(sight.labels[0], (mark.x, mark.y), mark.radius, mark.radius))
+
+  farther = impact.assess(before, :close(20)).moves.filter(move => fate(move) == :farther)
+  seen = farther.count(move => sight.dot_at(view.point(move.before.place.at)) == Fate.farther.color)
+  expect farther.size > 0 and seen * 10 >= farther.size * 9
+}
+
 // Generated maps. Their offices are often on one site, close together or outside the area.
 table Frame | area: Area {
   plain     | review_area

@@ -296,11 +296,18 @@ type Future = keep | close | move(Spot) | open
 data Actor { name: Name, spot: Spot, future: Future }
 type Cast = List<Actor> where it.size <= 10
 
-// The first office is there so that the plan always leaves one.
-data Scene { frame: Frame, plan_name: Name, first: (Name, Spot), others: Cast }
+// The first office is there so that the plan always leaves one. More that it leaves alone may be
+// added, to make just 60 today or just 61.
+data Scene { frame: Frame, plan_name: Name, first: (Name, Spot), others: Cast, fill_to: Threshold? }
+type Threshold = Int where 60 <= it <= 61
 
 fn Scene.offices(self) -> List<(Office, Future)> {
-  actors = [Actor { name: @first.0, spot: @first.1, future: :keep }] + @others
+  var actors = [Actor { name: @first.0, spot: @first.1, future: :keep }] + @others
+  for i in actors.count(actor => actor.future is not :open)..(@fill_to else 0) {
+    name = Name { spelling: :ordinary, repeats: 0 }
+    actors.insert(0, Actor { name, spot: :near(i * 5 % 21, i % 11), future: :keep })
+  }
+
   List.filled_by(actors.size, i => {
     (Office { name: actors[i].name.text("#{i}#"), at: actors[i].spot.point() }, actors[i].future)
   })
@@ -331,7 +338,7 @@ fn Scene.proposal(self) -> Proposal {
 fn Scene.look(self) -> Sight { look_at(draw_proposal(@today(), @proposal(), @frame.area)) }
 
 // What the map should say of an office at one site. Its label is `name` and then `rest`.
-data Role { name: Text, rest: Text, at: Point, is_open: Bool }
+data Role { name: Text, rest: Text, at: Point, is_open: Bool, is_changed: Bool }
 
 fn Scene.roles(self) -> List<Role> {
   @offices().flat_map(((office, future)) => {
@@ -346,6 +353,7 @@ fn Scene.roles(self) -> List<Role> {
       rest: if @frame.area.has(at) { note } else { ", outside at ({at.x}, {at.y}){note}" },
       at,
       is_open: note == "",
+      is_changed: future is not :keep,
     })
   })
 }
@@ -373,7 +381,7 @@ test "on any map, all text is inside the picture, and only a long name is shorte
   expect says(sight.headings[1].text, start, after.network.offices[worst.office].name, "", 14)
 
   roles = scene.roles()
-  expect not sight.labels.is_empty()
+  expect not sight.labels.is_empty() or scene.fill_to == 61
   for label in sight.labels { expect roles.any(role => role.is_named_by(label)) }
 }
 
@@ -440,18 +448,41 @@ fn is_near(label: Writing, pixel: (F64, F64), across: F64, down: F64) -> Bool {
     and label.top - down < pixel.1 < label.bottom + down
 }
 
-test "on any map, no text is printed over other text, and a label is missing only in a crowd" (
+test "on any map, no text is printed over other text" (scene: Scene) {
+  expect scene.look().overprinted() == []
+}
+
+test "a label is left out only for others around it, and a changed office's only for its like" (
   scene: Scene,
 ) {
   sight = scene.look()
-  expect sight.overprinted() == []
-  for role in scene.roles() {
+  roles = scene.roles()
+  for role in roles {
     pixel = scene.pixel(role.at)
-    if not sight.labels.any(
-      label => role.is_named_by(label) and is_near(label, pixel, 400.0, 70.0)
-    ) {
-      rivals = sight.labels.filter(label => is_near(label, pixel, 1040.0, 35.0))
+    is_shown =
+      sight.labels.any(label => role.is_named_by(label) and is_near(label, pixel, 400.0, 70.0))
+    if scene.fill_to == 61 and not role.is_changed {
+      expect not sight.labels.any(label => role.is_named_by(label))
+    } else if not is_shown {
+      rivals = sight.labels.filter(label => {
+        is_near(label, pixel, 1040.0, 70.0)
+          and roles.any(
+            other => other.is_named_by(label) and (other.is_changed or not role.is_changed)
+          )
+      })
+
       expect rivals.any(label => label.top < pixel.1) and rivals.any(label => label.top > pixel.1)
     }
   }
+}
+
+test "every office has a mark with its whole label, and marks are smaller past 60 offices" (
+  scene: Scene,
+) {
+  sight = scene.look()
+  roles = scene.roles()
+  marks = sight.shapes.filter(shape => shape.is_mark)
+  expect marks.size == roles.size
+  expect marks.all(mark => if scene.fill_to == 61 { mark.radius < 7.0 } else { mark.radius == 9.0 })
+  expect roles.all(role => sight.hover_at(scene.pixel(role.at)).has(role.name + role.rest))
 }

@@ -3,8 +3,8 @@
 // A line of text, the pixels that it takes up, and how many shapes were drawn before it.
 pub data Writing { text: Text, left: F64, right: F64, top: F64, bottom: F64, depth: Size }
 
-// A square mark or a round dot. Its radius includes its outline.
-pub data Shape { is_mark: Bool, x: F64, y: F64, radius: F64, fill: Text }
+// A square mark or a round dot. Its radius includes its outline. A mark's hover is its group's title.
+pub data Shape { is_mark: Bool, x: F64, y: F64, radius: F64, fill: Text, hover: Text }
 
 pub data Sight {
   width: F64,
@@ -56,7 +56,7 @@ fn read_writing(tag: Str, text: Str, origin: (F64, F64), depth: Size) -> Writing
 }
 
 // It's none for the background, and for a ring.
-fn read_shape(tag: Str, origin: (F64, F64)) -> Shape? {
+fn read_shape(tag: Str, origin: (F64, F64), hover: Str) -> Shape? {
   fill = try attribute(tag, "fill")
   if fill == "none" { return none }
   is_mark = tag.starts_with("rect")
@@ -67,11 +67,12 @@ fn read_shape(tag: Str, origin: (F64, F64)) -> Shape? {
     y: origin.1 + (number(tag, "cy") else 0.0),
     radius: radius + (number(tag, "stroke-width") else 0.0) / 2.0,
     fill,
+    hover,
   }
 }
 
 pub fn look_at(svg: Str) -> Sight {
-  var sight = Sight { width: 0.0, height: 0.0 }, is_legend = false
+  var sight = Sight { width: 0.0, height: 0.0 }, is_legend = false, title = ""
   var origins: List<(F64, F64)> = [(0.0, 0.0)]
   for piece in svg.split('<') {
     // Only the legend's groups have single quotes.
@@ -84,9 +85,13 @@ pub fn look_at(svg: Str) -> Sight {
         sight.width = number(tag, "width") else panic("a picture has a width")
         sight.height = number(tag, "height") else panic("a picture has a height")
       }
-      "g" => origins.push(translation(tag) else origin)
+      "g" => {
+        origins.push(translation(tag) else origin)
+        title = ""
+      }
+      "title" => title = unescaped(content else "")
       "/g" => origins.truncate(origins.size - 1)
-      "rect" | "circle" => if not is_legend and read_shape(tag, origin) is some(shape) {
+      "rect" | "circle" => if not is_legend and read_shape(tag, origin, title) is some(shape) {
         sight.shapes.push(shape)
       }
       "text" => {
@@ -163,4 +168,10 @@ pub fn Sight.overprinted(self) -> List<(Text, Text)> {
   }
 
   pairs
+}
+
+// The lines that the mark on top at a pixel shows on hover.
+pub fn Sight.hover_at(self, at: (F64, F64)) -> List<Text> {
+  top = @shapes.last_where(shape => shape.is_mark and shape.covers(at)) else return []
+  top.hover.lines().map(line => copy line)
 }

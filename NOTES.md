@@ -74,5 +74,10 @@
 - On the map, an office that's moved to where it stands has its former region outlined, but isn't
   marked "(moved)".
 - On the map, open offices are drawn over sites that have been left, and all marks over the labels.
+- If a label has no spot that's clear of marks, it takes the clearest, and they show over it. Its line
+  may be up to 60 pixels long, or 960 divided by the number of offices' labels if that's more.
+- Apart from a proposal's offices, labels are placed in the order of the list. An office that's moved
+  to where it stands counts as one of the proposal's.
+- With more than 60 offices today, the marks of a proposal's offices are larger than the rest.
 - The map's title and "Worst served" line start at its left margin, and are shortened to fit from there.
 - The map's legend takes a second line if it needs one.

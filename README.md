@@ -72,8 +72,11 @@ An open office's mark is a dark square, and a site that's been left is a white o
 People who live at an office's site show as a small dot of their color inside its mark. A site
 looks open as long as any office there is.
 
+With more than 60 offices today, marks are smaller, and only the offices that the proposal closes,
+moves or opens are labeled. On any map, those have first choice of where their labels go.
+
 A label goes above its mark if it can. To keep clear of other labels and marks, it may go below,
-beside, or a little way off with a line to its mark. If it has no room there that's clear of the other
+beside, or farther off with a line to its mark. If it has no room there that's clear of the other
 labels, it's left out. Every office keeps a mark, which shows its whole label on hover, along with
 those of any marks that it covers.
 

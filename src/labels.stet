@@ -3,15 +3,28 @@
 pub const height = 18
 pub const padding = 2  // At each end of the text, for its white outline.
 
-// How far a label may be lifted from its mark, to get clear of others.
-const max_lift = 42
+// From the center of a mark to its label. It's over half of `height`, so that four labels fit.
+const gap = 10
+
+// A leader this much longer is as bad as one more pixel that's shared with a mark.
+const leader_per_pixel = 6
 
 // It includes its left and top edges, but not the others.
 pub data Box { left: Int, top: Int, right: Int, bottom: Int }
 
-pub fn Box.overlaps(self, other: Box) -> Bool {
+pub fn square(center: (Int, Int), radius: Int) -> Box {
+  (x, y) = center
+  Box { left: x - radius, top: y - radius, right: x + radius, bottom: y + radius }
+}
+
+fn Box.overlaps(self, other: Box) -> Bool {
   max(@left, other.left) < min(@right, other.right)
     and max(@top, other.top) < min(@bottom, other.bottom)
+}
+
+fn Box.shared_pixels(self, other: Box) -> Int {
+  max(min(@right, other.right) - max(@left, other.left), 0)
+    * max(min(@bottom, other.bottom) - max(@top, other.top), 0)
 }
 
 fn Box.contains(self, inner: Box) -> Bool {
@@ -33,8 +46,9 @@ fn Spot.clashes(self, other: Spot) -> Bool {
 }
 
 // The places for a mark's label, best first: above, below, to either side, and then farther off.
-pub fn spots_around(mark: Box, width: Int, room: Box) -> List<Spot> {
-  (x, y) = ((mark.left + mark.right) / 2, (mark.top + mark.bottom) / 2)
+pub fn spots_around(center: (Int, Int), width: Int, max_leader: Size, room: Box) -> List<Spot> {
+  (x, y) = center
+  mark = square(center, gap)
 
   // A label near the side of the picture runs inward from there.
   centered: (Int, Anchor) = if x - width / 2 < room.left {
@@ -46,7 +60,7 @@ pub fn spots_around(mark: Box, width: Int, room: Box) -> List<Spot> {
   }
 
   var spots = List<Spot>()
-  for lift in 0..=max_lift by 3 {
+  for lift in 0..=max_leader by 3 {
     (above, below) = (mark.top - lift, mark.bottom + lift)
     for (left, anchor) in [centered, (mark.left, Anchor.start), (mark.right - width, Anchor.end)] {
       spots.push(Spot {
@@ -85,9 +99,13 @@ fn Layout.is_free(self, spot: Spot) -> Bool {
   @room.contains(spot.box) and not @labels.any(label => label.spot.clashes(spot))
 }
 
-// Takes the first of the free spots that meet the fewest marks. If none is free, it adds nothing.
+fn Spot.drawback(self, marks: [Box]) -> Int {
+  marks.sum(mark => mark.shared_pixels(@box)) * leader_per_pixel + @leader.bottom - @leader.top
+}
+
+// Takes the first of the free spots that are clearest of the marks, for their distance. If none is
+// free, it adds nothing.
 pub fn Layout.add(edit self, text: Str, spots: [Spot], marks: [Box]) {
-  free = spots.filter(spot => @is_free(spot))
-  best = free.min_by(spot => marks.count(mark => mark.overlaps(spot.box))) else return
+  best = spots.filter(spot => @is_free(spot)).min_by(spot => spot.drawback(marks)) else return
   @labels.push(Label { text, spot: best })
 }

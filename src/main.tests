@@ -1118,10 +1118,18 @@ fn World.label(self, site: Site) -> Text {
   }
 }
 
+fn World.is_changed(self, site: Site) -> Bool {
+  @plan.has(site.name) or not (@sites.has(site) and @after.has(site))
+}
+
 fn World.expect_map(self) {
   var expected =
     [@title, worst_served_line(@after, @homes)] + @marks_for_ground() + @marks_for_people()
-  all = (@sites + @after.filter(site => not @sites.has(site))).sorted_by(site => @after.has(site))
+  is_crowded = @sites.size > 60
+  all = (@sites + @after.filter(site => not @sites.has(site))).sorted_by(site => {
+    (@after.any(open => (open.x, open.y) == (site.x, site.y)), is_crowded and @is_changed(site))
+  })
+
   for site in all {
     here = all.filter(other => (other.x, other.y) == (site.x, site.y))
     covered = if here.last() == site { here[..here.size - 1] } else { here[..0] }
@@ -1137,11 +1145,14 @@ fn World.expect_map(self) {
     svg = @run("map offices people")
     expect marks(svg) == expected
 
-    // An office that has its site to itself is 96 pixels from any other, so its label has room.
+    // Sites are 96 pixels apart, so a label has room unless offices share one on its row.
     shown = look_at(svg).label_texts()
     expect shown.all(text => all.any(site => @label(site) == text))
     for site in all {
-      if all.count(other => (other.x, other.y) == (site.x, site.y)) == 1 {
+      row = all.filter(other => other.y == site.y and (not is_crowded or @is_changed(other)))
+      if is_crowded and not @is_changed(site) {
+        expect not shown.has(@label(site))
+      } else if Set.of(row.map(other => other.x)).size == row.size {
         expect shown.has(@label(site))
       }
     }

@@ -20,13 +20,14 @@ const legend_line_height = 28.0
 const legend_gap = 17.0
 const largest_dot = 13.0
 const smallest_dot = 1.5
-const resident_dot = 4.5
 const picture_width = 1040  // This is the map and its margins.
 const font_size = 14
 const title_size = 22
+const short_leader = 60
 const label_overhang = 28  // How far labels may go above and below the map.
-const mark_radius = 9.0
-const mark_reach = 10  // From the center of a mark to just outside it.
+
+// With more offices than this today, marks are small, and only a proposal's offices are labeled.
+const most_labeled_offices = 60
 
 const region_colors: List<Text> = [
   "#cfe3f5", "#fbe3c0", "#d5ecd0", "#e6d9f0", "#fbf3bd", "#c9ebe7",
@@ -109,7 +110,7 @@ fn draw(title: Phrase, today: Network, impact: Impact, changed: [Size], view: Vi
   layers += draw_people(impact.after, fates, view)
 
   // Marks go over labels, so that no label can hide whether a site is open.
-  marks = office_marks(today, network, view.area)
+  marks = office_marks(today, network, changed, view.area)
   layers += place_labels(marks, view).labels.map(draw_label)
   layers += draw_marks(marks, view)
   layers += draw_residents(marks, impact.after, fates, view)
@@ -204,84 +205,89 @@ fn draw_residents(
   view: View,
 ) -> List<Html> {
   marked = Set.of(marks.map(mark => mark.at))
+
+  // The dot fits in any mark, since it may land on a neighbor's too.
+  smallest = marks.min_by(mark => mark.size.half) else panic("there's an office")
+  (radius, rim) = (smallest.size.dot, smallest.size.outline / 2.0)
   homes = after.trips.filter(trip => marked.has(trip.place.at)).map(trip => trip.place.at)
   residents = homes.map(at => (view.point(at), fates.get(at) else Fate.stays))
   residents.sorted_by(((_, shown)) => shown.layer).map((((x, y), shown)) => {
-    "<circle cx='{x}' cy='{y}' r='{resident_dot}' fill='{shown.color}' stroke='white' stroke-width='1' pointer-events='none'/>\n"
+    "<circle cx='{x}' cy='{y}' r='{radius}' fill='{shown.color}' stroke='white' stroke-width='{rim}' pointer-events='none'/>\n"
   })
 }
 
-// What the map shows happening to an office at one site.
-table Standing | is_open: Bool | note: Str {
-  open         | true          | ""
-  closed       | false         | " (closed)"
-  moved        | false         | " (moved)"
+// Half of a mark's side, the width of its outline, and the radius of a dot that fits inside it.
+table MarkSize | half: F64 | outline: F64 | dot: F64 {
+  small        | 3.0       | 1.0          | 1.6
+  medium       | 4.0       | 1.5          | 2.2
+  full         | 8.0       | 2.0          | 4.5
 }
 
-// An office at one site. A moved office has two marks.
-data Mark { at: Point, label: Phrase, is_open: Bool }
+fn MarkSize.radius(self) -> F64 { @half + @outline / 2.0 }
 
-// An office outside the area is marked at the nearest point of the edge, and its label has its real
-// position.
-fn Mark.new(office: Office, standing: Standing, area: Area) -> Mark {
-  position = if area.has(office.at) { "" } else { ", outside at {office.at}" }
-  Mark {
-    at: area.closest_point(office.at),
-    label: Phrase { name: office.name, after: "{position}{standing.note}" },
-    is_open: standing.is_open,
-  }
-}
+// An office at one site, so a moved office has two. It looks open if any office there is.
+data Mark { at: Point, label: Phrase, size: MarkSize, looks_open: Bool, is_changed: Bool }
 
-fn office_marks(today: Network, after: Network, area: Area) -> List<Mark> {
-  var marks = List<Mark>()
+fn office_marks(today: Network, after: Network, changed: [Size], area: Area) -> List<Mark> {
+  var offices = List<(Office, Text, Bool)>()
   for i, office in today.offices {
-    standing: Standing = if after.is_unchanged(i, since: today) {
-      :open
+    note = if after.is_unchanged(i, since: today) {
+      ""
     } else if after.is_open(i) {
-      :moved
+      " (moved)"
     } else {
-      :closed
+      " (closed)"
     }
 
-    marks.push(Mark(office, standing, area))
+    offices.push((office, note, changed.has(i)))
   }
 
-  marks + after.arrivals(since: today).map(site => Mark(after.offices[site.office], :open, area))
+  for site in after.arrivals(since: today) { offices.push((after.offices[site.office], "", true)) }
+
+  // An office outside the area is marked at the nearest point of the edge, and its label has its
+  // real position.
+  open = Set.of(after.sites().map(site => area.closest_point(site.at)))
+  is_crowded = today.offices.size > most_labeled_offices
+  offices.map(((office, note, is_changed)) => {
+    at = area.closest_point(office.at)
+    position = if at == office.at { "" } else { ", outside at {office.at}" }
+    Mark {
+      at,
+      label: Phrase { name: office.name, after: "{position}{note}" },
+      size: if not is_crowded { :full } else if is_changed { :medium } else { :small },
+      looks_open: open.has(at),
+      is_changed,
+    }
+  })
 }
 
-// Open offices are on top, so that a site that's been left never hides one.
+// Open sites are on top, so that one that's been left never hides them.
 fn draw_marks(marks: [Mark], view: View) -> List<Html> {
-  stack = marks.sorted_by(mark => mark.is_open)
-  centers = stack.map(mark => view.point(mark.at))
+  stack = marks.sorted_by(mark => (mark.looks_open, mark.size.half))
+  squares = stack.map(mark => (view.point(mark.at), mark.size.radius()))
 
   // The pointer only finds the top mark, so that one also names the offices that it covers.
   var hovers = stack.map(mark => mark.label.text())
-  for i, (x, y) in centers {
-    top = centers.find_last_where(
-      other => max((other.0 - x).abs(), (other.1 - y).abs()) < mark_radius
+  for i, ((x, y), _) in squares {
+    top = squares.find_last_where(
+      ((center, radius)) => max((center.0 - x).abs(), (center.1 - y).abs()) < radius
     ) else panic("a mark covers its own center")
     if top != i { hovers[top].add("\n{stack[i].label}") }
   }
 
   List.filled_by(stack.size, i => {
-    (x, y) = centers[i]
-    """
-      <g transform="translate({x} {y})"><title>{hovers[i]}</title>{office_mark(stack[i].is_open)}</g>
-
-      """
+    (x, y) = view.point(stack[i].at)
+    symbol = office_mark(stack[i].looks_open, stack[i].size)
+    "<g transform=\"translate({x} {y})\"><title>{hovers[i]}</title>{symbol}</g>\n"
   })
 }
 
-fn Mark.box(self, view: View) -> labels.Box {
+fn Mark.center(self, view: View) -> (Int, Int) {
   (x, y) = view.point(@at)
-  labels.Box {
-    left: whole(x) - mark_reach,
-    top: whole(y) - mark_reach,
-    right: whole(x) + mark_reach,
-    bottom: whole(y) + mark_reach,
-  }
+  (whole(x), whole(y))
 }
 
+// The offices that a proposal changes have first choice. A small mark has no label.
 fn place_labels(marks: [Mark], view: View) -> Layout {
   // Labels have all of the picture between the heading and the legend.
   room = labels.Box {
@@ -291,12 +297,16 @@ fn place_labels(marks: [Mark], view: View) -> Layout {
     bottom: whole(heading_height + view.height()) + label_overhang,
   }
 
-  boxes = marks.map(mark => mark.box(view))
+  boxes = marks.map(mark => labels.square(mark.center(view), whole(mark.size.radius()) + 1))
   var layout = Layout(room)
-  for mark in marks {
+  labeled = marks.filter(mark => mark.size is not :small)
+  for mark in labeled.sorted_by(mark => not mark.is_changed) {
     text = lettering.fit(mark.label, font_size, room: picture_width - 2 * labels.padding)
     width = lettering.width(text, font_size) + 2 * labels.padding
-    layout.add(text, labels.spots_around(mark.box(view), width, room), boxes)
+
+    // One or two labels can go as far as the margin to be clear of every mark. Many would tangle.
+    max_leader = max(whole(map_size) / labeled.size, short_leader)
+    layout.add(text, labels.spots_around(mark.center(view), width, max_leader, room), boxes)
   }
 
   layout
@@ -312,7 +322,8 @@ fn draw_label(label: Label) -> Html {
 
   leader_x = (leader.left + leader.right) / 2
   line: Html = if leader.top < leader.bottom {
-    "<path d='M{leader_x} {leader.top}V{leader.bottom}' stroke='#1d232a' stroke-width='2'/>"
+    course = "M{leader_x} {leader.top}V{leader.bottom}"
+    "<path d='{course}' stroke='white' stroke-width='4'/><path d='{course}' stroke='black' stroke-width='2'/>"
   } else {
     ""
   }
@@ -381,9 +392,10 @@ fn draw_keys(keys: [Entry], y: F64) -> List<Html> {
 
 // The map and its legend share these symbols.
 
-fn office_mark(is_open: Bool) -> Html {
+fn office_mark(is_open: Bool, size: MarkSize = :full) -> Html {
   (fill, stroke) = if is_open { ("#1d232a", "white") } else { ("white", "#d1352b") }
-  "<rect x='-8' y='-8' width='16' height='16' fill='{fill}' stroke='{stroke}' stroke-width='2'/>"
+  (corner, side) = (-size.half, 2.0 * size.half)
+  "<rect x='{corner}' y='{corner}' width='{side}' height='{side}' fill='{fill}' stroke='{stroke}' stroke-width='{size.outline}'/>"
 }
 
 fn hatching(points: Str, title: Str) -> Html {

@@ -87,6 +87,14 @@ test "a label keeps off a mark, and four offices at a site are all labeled" {
   sight = look_at(draw_today(review(more), review_area))
   expect sight.labels.size == 6 and sight.overprinted() == []
 
+  // So are four that close on a crowded map, where their marks are smaller.
+  crowded = review(more + List.filled_by(55, i => office_at("Office {i}", 20, 0)))
+  changes =
+    crowded.network.offices.map(office => if office.at.x == 6 { Change.close } else { Change.keep })
+  closures =
+    look_at(draw_proposal(crowded, :plan("p", Plan { changes, openings: [] }), review_area))
+  expect closures.labels.size == 4 and closures.overprinted() == []
+
   // Here a unit is 24 pixels, so North's mark is where Center's label would be.
   wide = Area { ..review_area, east: 40 }
   stacked = look_at(draw_today(review([office_at("North", 6, 6)]), wide))
@@ -452,6 +460,17 @@ test "on any map, no text is printed over other text" (scene: Scene) {
   expect scene.look().overprinted() == []
 }
 
+// The label is beside the mark, or at the end of a line from it. One that has slid inward from the
+// picture's side may be much narrower than its estimate, and so stop short.
+fn points_to(label: Writing, pixel: (F64, F64), sight: Sight) -> Bool {
+  slack = if label.left < 3.0 or label.right > sight.width - 3.0 { 300.0 } else { 13.0 }
+  is_near(label, pixel, slack, 13.0) or sight.leaders.any(line => {
+    [(line.top, line.bottom), (line.bottom, line.top)].any(((from, to)) => {
+      are_within(11.0, pixel, (line.x, from)) and is_near(label, (line.x, to), slack, 2.0)
+    })
+  })
+}
+
 test "a label is left out only for others around it, and a changed office's only for its like" (
   scene: Scene,
 ) {
@@ -459,19 +478,20 @@ test "a label is left out only for others around it, and a changed office's only
   roles = scene.roles()
   for role in roles {
     pixel = scene.pixel(role.at)
-    is_shown =
-      sight.labels.any(label => role.is_named_by(label) and is_near(label, pixel, 400.0, 70.0))
+    is_shown = sight.labels.any(label => role.is_named_by(label) and points_to(label, pixel, sight))
     if scene.fill_to == 61 and not role.is_changed {
       expect not sight.labels.any(label => role.is_named_by(label))
     } else if not is_shown {
-      rivals = sight.labels.filter(label => {
-        is_near(label, pixel, 1040.0, 70.0)
-          and roles.any(
-            other => other.is_named_by(label) and (other.is_changed or not role.is_changed)
-          )
-      })
-
-      expect rivals.any(label => label.top < pixel.1) and rivals.any(label => label.top > pixel.1)
+      // Its rivals have a label or a line just above its mark, and just below.
+      rivals = roles.filter(other => other != role and (other.is_changed or not role.is_changed))
+      rival_labels = sight.labels.filter(label => rivals.any(rival => rival.is_named_by(label)))
+      for y in [pixel.1 - 18.0, pixel.1 + 18.0] {
+        expect rival_labels.any(label => is_near(label, (pixel.0, y), 1040.0, 13.0))
+          or sight.leaders.any(line => {
+            line.top - 13.0 < y < line.bottom + 13.0
+              and rivals.any(rival => (scene.pixel(rival.at).0 - line.x).abs() < 1.0)
+          })
+      }
     }
   }
 }

@@ -3,8 +3,12 @@
 // A line of text, the pixels that it takes up, and how many shapes were drawn before it.
 pub data Writing { text: Text, left: F64, right: F64, top: F64, bottom: F64, depth: Size }
 
-// A square mark or a round dot. Its radius includes its outline. A mark's hover is its group's title.
+// A square mark or a round dot. Its radius includes its outline. A mark's hover is its group's
+// title.
 pub data Shape { is_mark: Bool, x: F64, y: F64, radius: F64, fill: Text, hover: Text }
+
+// An upright line from a label to its mark.
+pub data Leader { x: F64, top: F64, bottom: F64 }
 
 pub data Sight {
   width: F64,
@@ -12,6 +16,7 @@ pub data Sight {
   headings: List<Writing> = [],
   labels: List<Writing> = [],
   legend: List<Writing> = [],
+  leaders: List<Leader> = [],
   shapes: List<Shape> = [],  // From the bottom to the top, without the legend's.
 }
 
@@ -71,6 +76,12 @@ fn read_shape(tag: Str, origin: (F64, F64), hover: Str) -> Shape? {
   }
 }
 
+fn read_leader(tag: Str) -> Leader? {
+  [x, top, bottom] =
+    (try attribute(tag, "d")?.strip_prefix("M")).split_in(ascii_set(" V")).list() else return none
+  Leader { x: try x.to_float(), top: try top.to_float(), bottom: try bottom.to_float() }
+}
+
 pub fn look_at(svg: Str) -> Sight {
   var sight = Sight { width: 0.0, height: 0.0 }, is_legend = false, title = ""
   var origins: List<(F64, F64)> = [(0.0, 0.0)]
@@ -94,6 +105,7 @@ pub fn look_at(svg: Str) -> Sight {
       "rect" | "circle" => if not is_legend and read_shape(tag, origin, title) is some(shape) {
         sight.shapes.push(shape)
       }
+      "path" => sight.leaders.push(read_leader(tag) else panic("a path is a leader"))
       "text" => {
         writing = read_writing(tag, unescaped(content else ""), origin, sight.shapes.size)
         if is_legend {

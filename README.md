@@ -143,14 +143,21 @@ the plane into triangles that no border crosses, and the proof compares the shap
 measurement at a point inside every one. The claims are at the top of src/regions.stet, and the proofs
 in src/proofs/.
 
+**The map's labels,** as the boxes that are set aside for them:
+- Every box is inside the space that's given to labels, and no two overlap.
+- A label is left out only if none of the spots that are tried for it is free.
+
 ## What's only tested
+- That the labels' space is inside the picture, that text fits its box, which spots are tried, and who
+  has first choice. Generated maps are read back with a real font's widths. They also test that open
+  sites look open, that the people at a site show, and that each office has its hover text.
 - Whatever has no width: the spurs, points exactly on a border, and that an outline has no repeated
   corner. So is each shape's figure for its area. They're compared with direct measurement for every
   layout of three offices on a small grid, and for generated ones. At the largest coordinates, shapes
   are probed at every corner and side, and compared with small layouts that have been enlarged.
 - Parsing the files and options, keeping the offices in the file's order, which settles ties, and
-  passing each row on to be counted. That includes turning a plan's rows into changes, and which rows
-  and plans are refused.
+  passing each row on to be counted. That includes turning a plan's rows into changes, which rows
+  and plans are refused, and that no line is taken as part of another row.
 - That the table prints the rounded figures, and that `--round` changes no office, trip or other
   figure. Whole reports are compared with a slow model.
 - That each command shows the proposal that was asked for, and all printing and drawing. That

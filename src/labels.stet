@@ -12,6 +12,9 @@ const leader_per_pixel = 6
 // It includes its left and top edges, but not the others.
 pub data Box { left: Int, top: Int, right: Int, bottom: Int }
 
+// The claims speak of pixels, so that a slip in comparing edges can't change them too.
+spec fn Box.has(self, x: Int, y: Int) -> Bool { @left <= x < @right and @top <= y < @bottom }
+
 pub fn square(center: (Int, Int), radius: Int) -> Box {
   (x, y) = center
   Box { left: x - radius, top: y - radius, right: x + radius, bottom: y + radius }
@@ -92,6 +95,19 @@ fn box_at(left: Int, top: Int, width: Int) -> Box {
 pub data Label { text: Text, spot: Spot }
 
 pub type Layout { pub readonly room: Box, pub readonly labels: List<Label> }
+  // Every label is inside the room, and no pixel is in two labels.
+  claim every label in @labels {
+    every x: Int, y: Int {
+      if label.spot.box.has(x, y) { @room.has(x, y) }
+    }
+  }
+  claim every i, label in @labels {
+    every earlier in 0..i {
+      every x: Int, y: Int {
+        not (label.spot.box.has(x, y) and @labels[earlier].spot.box.has(x, y))
+      }
+    }
+  }
 
 pub fn Layout.new(room: Box) -> Layout { Layout { room, labels: [] } }
 
@@ -106,6 +122,13 @@ fn Spot.drawback(self, marks: [Box]) -> Int {
 // Takes the first of the free spots that are clearest of the marks, for their distance. If none is
 // free, it adds nothing.
 pub fn Layout.add(edit self, text: Str, spots: [Spot], marks: [Box]) {
+  claim @room == old @room
+  claim if any spot in spots { (old self).is_free(spot) } {
+    any spot in spots { @labels == old @labels + [Label { text, spot }] }
+  } else {
+    @labels == old @labels
+  }
+
   best = spots.filter(spot => @is_free(spot)).min_by(spot => spot.drawback(marks)) else return
   @labels.push(Label { text, spot: best })
 }

@@ -67,8 +67,14 @@ awk -F, -v served="$served" '
 "$PROGRAM" regions offices --area $area > out
 tr -d '"' < out | awk -F, '$1 == "region" { total += $4 } END { exit total != 1000000 }'
 
-"$PROGRAM" map offices people --area $area --close O7 | grep -c '<title>3 people at' > out
+# The map has every point and every office's mark, but labels only the one that closes.
+"$PROGRAM" map offices people --area $area --close O7 > map
+grep -c '<title>3 people at' map > out
 expect_text 1000000
+[ "$(grep -c '^<g transform=".*<title>O' map)" -eq 1200 ]
+[ "$(grep -c 'paint-order' map)" -eq 1 ]
+grep -q '>O7 (closed)</text>' map
+rm map
 
 # A plan of a hundred changes gives the regions and populations of a list that's edited by hand.
 awk -F, '

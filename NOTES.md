@@ -1,12 +1,7 @@
 # Notes
 
 ## Open questions
-- **What should `--round` print when the nearest multiples don't add up to the rounded Total?** Three
-  offices of 140 people, rounded to 100, would show 100, 100 and 100 over a Total of 400. The ticket
-  asks for the nearest multiple, but SPEC.md says that regional populations always add up to the
-  total (rule 2). For now rule 2 wins, in just those tables, and they show 200, 100 and 100. Both of
-  the ticket's "must hold" rules still do. If a published column needn't add up, rule 2 needs an
-  exception.
+None.
 
 ## Rules that must always hold
 1. Every population point belongs to one nearest open office, and a tie goes to the one listed first.
@@ -60,6 +55,9 @@
   the other way, starting with those nearest to halfway. Of two that are equally near, the one listed
   first gets the higher multiple, so equal counts can be shown differently.
 - If `--area` or `--round` is given more than once, only the last is read.
+- A proposal that's given twice is listed twice.
+- In `--open`, the last two numbers are the position, so a name may end in a comma and digits.
+- A file needs no final newline.
 - Column names may be in any order or case, and other columns are ignored.
 - A polygon includes its border, though a point on the border belongs to the first office listed.
 - An area of ties may come in several pieces that touch, as when offices share a site. Each names

@@ -88,6 +88,9 @@ letter from a to z other than m and w counts as 0.75 of the font's size, and any
 1.25. That's enough for bold DejaVu Sans, a wide font. Text can still run over in a wider font, or
 if it's mostly of characters that are wider than that, such as Щ or ‰.
 
+Dots aren't merged, so a map of over half a million points may not open. In a very long, thin area,
+they can be too small to see.
+
 ## Ties
 Two offices on an exact diagonal are equally near over whole areas. Such an area is part of the
 region of the office listed first, and is also shown as a *tie*, with the other offices' names. That
@@ -95,7 +98,8 @@ office can also win a line with no width between two other regions, which is sho
 
 1,200 offices and a million points take a second or two. Ties multiply if many offices share one
 diagonal: 300 on the same one make 56 MB of `regions`, and 1,000 make 2 GB. That takes 3 GB of
-memory, or over 5 GB for `map`. `report` and `moves` aren't affected.
+memory, or about 4.4 GB if they're shuffled, and over 5 GB for `map`. `report` and `moves` aren't
+affected.
 
 ## What's proved
 These hold for any input, in every run that finishes. That a run doesn't crash is only tested.
@@ -145,7 +149,8 @@ in src/proofs/.
 
 **The map's labels,** as the boxes that are set aside for them:
 - Every box is inside the space that's given to labels, and no two overlap.
-- A label is left out only if none of the spots that are tried for it is free.
+- A label is added whenever one of the spots that are tried for it is found free. That a free spot
+  is always recognized is only tested.
 
 ## What's only tested
 - That the labels' space is inside the picture, that text fits its box, which spots are tried, and who

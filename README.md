@@ -23,7 +23,8 @@ shows who must travel farther when an office closes, or under a whole plan of ch
 
 The offices file is CSV with the columns `name,x,y`, and the population file has `x,y,people`.
 `--area` is WEST,SOUTH,EAST,NORTH. Coordinates are whole numbers within a billion of 0, in any unit,
-and a point has at most ten billion people.
+and a point has at most ten billion people. Rows for the same point are added together, and a point
+with no people is ignored. A file needs no final newline.
 
 In every file, a row is one line. A cell with a line break is refused, even in the header or an
 ignored column, and the message names the file and the line where the cell starts. So a ditto mark,
@@ -31,11 +32,14 @@ which would open a quoted cell, has to be written `""""`.
 
 `--close NAME`, `--open NAME,X,Y` and `--plan FILE` each make a proposal, which is compared by itself
 with today's offices. `report` and `moves` take several, in any mix. `map` and `regions` show today,
-or one proposal.
+or one proposal. A proposal that's given twice is listed twice.
+
+In `--open`, the last two numbers are the position, so a name may end in a comma and digits. The new
+office is listed last, so it wins no ties.
 
 People are *reassigned* if their office changes, and *affected* if their office or their trip's
-length does. Extra travel is over the affected. The *hardest hit* have the longest new trip of those
-whose trip grows.
+length does. Extra travel is one way, is summed over the affected, and is negative for a saving. The
+*hardest hit* have the longest new trip of those whose trip grows.
 
 It exits with 2 for bad input, before printing anything, and with 3 if output can't be written. A
 closed pipe, as with `| head`, ends it quietly with 141.

@@ -64,6 +64,40 @@ test "quoted cells on one line are read, with or without a final newline" with s
   })
 }
 
+test "files are read as a spreadsheet saves them, and a name is printed as listed" with scenarios {
+  expected = """
+    Today
+    Worst served: 12 people at (13, 5), 11 from Mill Road
+
+    Office         Position  People  Average trip
+    Mill Road      (2, 5)        24          9.00
+    Over\u{a0}the Line  (24, 5)       12          4.00
+    Total                        36          7.33
+
+    Close Over\u{a0}the Line
+    Reassigned: 12 people
+    Traveling farther: 12 people
+    Extra travel: 168 in all, 14.00 on average, 14 to 14 each
+    Hardest hit: 12 people at (20, 5), 18 from Mill Road, up from 4
+    Worst served: 12 people at (20, 5), 18 from Mill Road
+
+    To         People  Extra travel  Serves today  Would serve
+    Mill Road      12           168            24           36
+    """
+
+  with_inner_offices(() => {
+    write_file(
+      "offices.csv",
+      "\u{feff}Y, Name ,X,staff\r\n5, Mill Road ,2,9\r\n5,Over\u{a0}the Line,24.0,4\r\n",
+    )
+    write_file(
+      "population.csv",
+      "People,x,y\r\n7,20,5\r\n0,3,3\r\n12.00,13,5\r\n5,20,5\r\n12,0,0\r\n",
+    )
+    expect run_command("report {inner_inputs} --close 'Over the Line'") == printed(expected)
+  })
+}
+
 fn refused_for_line_break(file: Str, line: Int) -> CommandResult {
   refused("{file}: a quote isn't closed, on line {line} (a cell can't have a line break)")
 }
@@ -119,6 +153,17 @@ test "bad input is refused before anything is printed" with scenarios {
     write_file("offices", "name,x,y\nOnly,0,0\n")
     expect run_command("report {edge_inputs} --close Only")
       == refused("--close Only: it's the only office")
+  })
+}
+
+test "an empty point outside the area is refused, and so is a count such as 12.000" with scenarios {
+  with_inner_offices(() => {
+    write_file("population.csv", "x,y,people\n20,10,4\n21,10,0\n")
+    expect run_command("report {inner_inputs}")
+      == refused("population.csv: (21, 10) is outside the service area, on line 3")
+    write_file("population.csv", "x,y,people\n1,1,12.0\n2,2,12.000\n")
+    expect run_command("report {inner_inputs}")
+      == refused("population.csv: people: must be a whole number, on line 3")
   })
 }
 

@@ -1,6 +1,8 @@
 // The `map` command. The rules that keep a map readable are tested in picture.tests.
-import server/scenarios { run_command }
-import ../main { edge_inputs, refused, with_edge_offices, with_tool }
+import server/scenarios { CommandResult, run_command, write_file }
+import ../main {
+  edge_inputs, inner_inputs, refused, with_edge_offices, with_inner_offices, with_tool,
+}
 import ../model { Change, Positions, Rows, World, regions_of }
 import ../viewer { look_at }
 import ./regions { expect_regions }
@@ -13,6 +15,16 @@ test "map draws today or one proposal" with scenarios {
     expect run_command("map {edge_inputs} --close Mid").stdout.contains(">Close Mid</text>")
     expect run_command("map {edge_inputs} --close Mid --open New,1,1")
       == refused("this command shows one proposal at a time")
+  })
+}
+
+const plan_map: Str = embed "plan_map.svg"
+
+test "a plan's map is drawn to the byte" with scenarios {
+  with_inner_offices(() => {
+    write_file("population.csv", "x,y,people\n2,5,1250\n7,5,5000\n18,5,1250\n")
+    write_file("plan.csv", "action,name,x,y\nclose,East,,\nmove,Center,7,7\nopen,Harbor,24,7\n")
+    expect run_command("map {inner_inputs} --plan plan.csv") == CommandResult { stdout: plan_map }
   })
 }
 

@@ -21,6 +21,22 @@ test "moves lists each reassigned point under each proposal" with scenarios {
   })
 }
 
+test "a name that looks like a formula is marked in every row" with scenarios {
+  expected = """
+    proposal,x,y,people,from,to,trip_before,trip_after,extra
+    "Open =New at (20, 8)","12","9","60","Center","'=New","10","9","-1"
+    "Open =New at (20, 8)","20","10","1","East","'=New","7","2","-5"
+    """
+
+  with_inner_offices(() => {
+    write_file(
+      "population.csv",
+      "x,y,people\n0,5,100\n4,5,40\n7,5,1200\n9,7,30\n12,9,60\n20,10,1\n",
+    )
+    expect run_command("moves {inner_inputs} --open =New,20,8") == printed(expected)
+  })
+}
+
 test "moves lists a point that keeps its office, if its trip changes" with scenarios {
   expected = """
     proposal,x,y,people,from,to,trip_before,trip_after,extra

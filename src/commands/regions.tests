@@ -30,6 +30,24 @@ test "regions lists polygons, ties and spurs, today or under one proposal" with 
   })
 }
 
+test "only a shape with commas is quoted, and an office with no ground is listed" with scenarios {
+  expected = """
+    kind,office,tied_with,area,wkt
+    region,A,,24,"POLYGON ((0 0, 2 0, 2 3, 4 5, 2 7, 2 10, 0 10, 0 0))"
+    tie,A,B,6,"POLYGON ((0 7, 2 7, 2 10, 0 10, 0 7))"
+    tie,A,C,6,"POLYGON ((0 0, 2 0, 2 3, 0 3, 0 0))"
+    spur,A,,0,"LINESTRING (4 5, 10 5)"
+    region,B,,38,"POLYGON ((4 5, 10 5, 10 10, 2 10, 2 7, 4 5))"
+    region,C,,38,"POLYGON ((2 0, 10 0, 10 5, 4 5, 2 3, 2 0))"
+    region,Far,,0,POLYGON EMPTY
+    """
+
+  with_tool(() => {
+    write_file("offices.csv", "name,x,y\nA,2,5\nB,4,7\nC,4,3\nFar,90,5\n")
+    expect run_command("regions offices.csv --area 0,0,10,10") == printed(expected)
+  })
+}
+
 test "regions shows the offices that a plan leaves" with scenarios {
   expected = """
     kind,office,tied_with,area,wkt
@@ -42,6 +60,14 @@ test "regions shows the offices that a plan leaves" with scenarios {
   with_inner_offices(() => {
     write_file("shift.csv", "action,name,x,y\nclose,Center,,\nmove,West,14,1\n")
     expect run_command("regions offices.csv --area 0,0,20,10 --plan shift.csv") == printed(expected)
+  })
+}
+
+test "regions refuses to close the only office" with scenarios {
+  with_tool(() => {
+    write_file("offices.csv", "name,x,y\nOnly,5,5\n")
+    expect run_command("regions offices.csv --area 0,0,20,10 --close Only")
+      == refused("--close Only: it's the only office")
   })
 }
 

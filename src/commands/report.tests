@@ -51,6 +51,41 @@ test "the report has today's regions, and then each proposal by itself" with sce
   })
 }
 
+test "an opening can take a whole point, or nobody if it shares a site" with scenarios {
+  expected = """
+    Today
+    Worst served: 60 people at (12, 9), 10 from Center
+
+    Office  Position  People  Average trip
+    West    (2, 5)       140          2.00
+    Center  (6, 5)     1,290          1.51
+    East    (18, 5)        1          7.00
+    Total              1,431          1.56
+
+    Open Hill, North at (12, 9)
+    Reassigned: 60 people
+    Traveling farther: nobody
+    Extra travel: -600 in all, -10.00 on average, -10 to -10 each
+    Worst served: 1 person at (20, 10), 7 from East
+
+    From    People  Extra travel  Serves today  Would serve
+    Center      60          -600         1,290        1,230
+
+    Open Twin at (6, 5)
+    Reassigned: nobody
+    Worst served: 60 people at (12, 9), 10 from Center
+    """
+
+  with_inner_offices(() => {
+    write_file(
+      "population.csv",
+      "x,y,people\n0,5,100\n4,5,40\n7,5,1200\n9,7,30\n12,9,60\n20,10,1\n",
+    )
+    expect run_command("report {inner_inputs} --open 'Hill, North,12,9' --open Twin,6,5")
+      == printed(expected)
+  })
+}
+
 test "any number of proposals give the reports that they'd give alone" with scenarios {
   options = [
     "--close Mid", "--open A,5,5", "--plan plan", "--close West", "--open A,9,1", "--plan plan",

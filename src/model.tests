@@ -6,6 +6,7 @@ import ./fixtures { Small, network_at }
 import ./grid { Area, Coordinate }
 import ./regions { Region }
 import ./shapes { Corner }
+import ./viewer { Kind }
 
 pub data Site { name: Text, x: Int, y: Int }
 pub data Home { x: Int, y: Int, people: Int }
@@ -343,6 +344,11 @@ pub fn World.rows_for_regions(self) -> List<Text> {
 
 // What `map` draws.
 
+// A shape on the map. The model gives the color only of a dot.
+pub data Figure { kind: Kind, position: Text, hover: Text = "", color: Text = "" }
+
+pub fn World.headings_for_map(self) -> List<Text> { [@title, worst_served_line(@after, @homes)] }
+
 // One unit is 96 pixels, and the north-west corner is at (40, 90).
 fn in_pixels(corners: [Corner]) -> Text {
   corners.map(corner => "{40 + 48 * (corner.x + 8)},{90 + 48 * (8 - corner.y)}").join(" ")
@@ -350,52 +356,62 @@ fn in_pixels(corners: [Corner]) -> Text {
 
 fn pixel(x: Int, y: Int) -> Text { in_pixels([Corner { x: 2 * x, y: 2 * y }]) }
 
-fn World.marks_for_ground(self) -> List<Text> {
-  var ground = List<Text>(), spurs = List<Text>()
+fn World.figures_for_ground(self) -> List<Figure> {
+  var ground = List<Figure>(), spurs = List<Figure>()
   for region in regions_of(@after) {
     name = @after[region.office].name
-    if region.outline is some(outline) { ground += ["region {in_pixels(outline.corners)}", name] }
-    for tie in region.ties {
-      ground.push("tie {in_pixels(tie.outline.corners)}")
-      ground.push("{name}, tied with {names(@after, tie.others)}")
+    if region.outline is some(outline) {
+      ground.push(Figure { kind: :region, position: in_pixels(outline.corners), hover: name })
     }
 
-    for spur in region.spurs { spurs += [name, "spur {in_pixels([spur.from, spur.to])}"] }
+    for tie in region.ties {
+      hover = "{name}, tied with {names(@after, tie.others)}"
+      ground.push(Figure { kind: :tie, position: in_pixels(tie.outline.corners), hover })
+    }
+
+    for spur in region.spurs {
+      spurs.push(Figure { kind: :spur, position: in_pixels([spur.from, spur.to]), hover: name })
+    }
   }
 
-  changed = regions_of(@sites).filter(region => {
+  closed_or_moved = regions_of(@sites).filter(region => {
     not @after.has(@sites[region.office]) or @plan.has(@sites[region.office].name)
   })
 
-  former = changed.filter_map(region => region.outline)
-  ground + spurs + former.map(outline => "former {in_pixels(outline.corners)}")
+  outlines = closed_or_moved.filter_map(region => region.outline)
+  former =
+    outlines.map(outline => Figure { kind: :former_region, position: in_pixels(outline.corners) })
+  ground + spurs + former
 }
 
 fn World.homes_bottom_first(self) -> List<Home> {
   @homes.sorted_by(home => (@is_reassigned(home) or @extra(home) != 0, @extra(home) > 0))
 }
 
-fn World.dot(self, home: Home) -> Text {
-  color = match @extra(home).sign() {
+fn World.dot(self, home: Home) -> Figure {
+  color: Text = match @extra(home).sign() {
     1 => "#d1352b"
     -1 => "#1568c4"
     else => if @is_reassigned(home) { "#9a6a00" } else { "#5b6570" }
   }
 
-  "circle {pixel(home.x, home.y)} {color}"
+  Figure { kind: :dot, position: pixel(home.x, home.y), color }
 }
 
-fn World.marks_for_people(self) -> List<Text> {
+fn World.figures_for_people(self) -> List<Figure> {
   World { homes, after, .. } = self
-  var dots = List<Text>()
+  var figures = List<Figure>()
   for home in @homes_bottom_first() {
     (office, length) = (chosen(after, home), trip(after, home))
-    dots.push(@dot(home))
-    dots.push("{crowd(home.people)} at ({home.x}, {home.y}), {length} from {office.name}")
+    hover = "{crowd(home.people)} at ({home.x}, {home.y}), {length} from {office.name}"
+    figures.push(Figure { ..@dot(home), hover })
   }
 
-  if worst_home(after, homes) is some(worst) { dots.push("circle {pixel(worst.x, worst.y)} none") }
-  dots
+  if worst_home(after, homes) is some(worst) {
+    figures.push(Figure { kind: :ring, position: pixel(worst.x, worst.y) })
+  }
+
+  figures
 }
 
 pub fn World.label(self, site: Site) -> Text {
@@ -408,35 +424,38 @@ pub fn World.label(self, site: Site) -> Text {
   }
 }
 
-fn World.is_changed(self, site: Site) -> Bool {
+fn World.is_in_proposal(self, site: Site) -> Bool {
   @plan.has(site.name) or not (@sites.has(site) and @after.has(site))
 }
 
 fn World.is_crowded(self) -> Bool { @sites.size > 60 }
 
-pub fn World.has_label(self, site: Site) -> Bool { not @is_crowded() or @is_changed(site) }
+pub fn World.has_label(self, site: Site) -> Bool { not @is_crowded() or @is_in_proposal(site) }
 
 // Every site that has an office, today or afterward, from the bottom mark to the top.
 pub fn World.marked_sites(self) -> List<Site> {
   (@sites + @after.filter(site => not @sites.has(site))).sorted_by(site => {
-    (@after.any(open => (open.x, open.y) == (site.x, site.y)), @is_crowded() and @is_changed(site))
+    (
+      @after.any(open => (open.x, open.y) == (site.x, site.y)),
+      @is_crowded() and @is_in_proposal(site),
+    )
   })
 }
 
-pub fn World.marks_for_map(self) -> List<Text> {
-  var expected =
-    [@title, worst_served_line(@after, @homes)] + @marks_for_ground() + @marks_for_people()
+// All of the map's shapes, from the bottom to the top.
+pub fn World.figures_for_map(self) -> List<Figure> {
+  var figures = @figures_for_ground() + @figures_for_people()
   all = @marked_sites()
   for site in all {
     here = all.filter(other => (other.x, other.y) == (site.x, site.y))
     covered = if here.last() == site { here[..here.size - 1] } else { here[..0] }
-    expected.push("office translate({pixel(site.x, site.y).replace(",", " ")})")
-    expected.push(([site] + covered).map(named => @label(named)).join("\n"))
+    hover = ([site] + covered).map(named => @label(named)).join("\n")
+    figures.push(Figure { kind: :mark, position: pixel(site.x, site.y), hover })
   }
 
   for home in @homes_bottom_first() {
-    if (@sites + @after).any(site => blocks(site, home) == 0) { expected.push(@dot(home)) }
+    if all.any(site => blocks(site, home) == 0) { figures.push(@dot(home)) }
   }
 
-  expected
+  figures
 }

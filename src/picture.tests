@@ -1,6 +1,6 @@
 import ./fixtures { network_at, places_at }
 import ./network { Change, Office, Plan }
-import ./viewer { Sight, Writing, look_at }
+import ./viewer { Shape, Sight, Writing, look_at }
 
 // One unit is 96 pixels, and the north-west corner is at (40, 90).
 const field = Area { west: 0, south: 0, east: 10, north: 5 }
@@ -9,65 +9,64 @@ fn today() -> Coverage {
   Coverage(network_at([(1, 1), (3, 3)]), places_at([(0, 0, 400), (9, 0, 100), (5, 5, 25)]))
 }
 
-fn dot(x: Int, y: Int, radius: F64, fate: Fate) -> Text {
-  "<circle cx='{x}' cy='{y}' r='{radius}' fill='{fate.color}'"
+fn has_dot(sight: Sight, position: Str, radius: F64, fate: Fate) -> Bool {
+  sight.find(:dot, position) is some(dot) and dot.radius == radius and dot.color == fate.color
 }
 
 test "today's map has the regions, their ties and the worst-served point, with north at the top" {
-  svg = draw_today(today(), field)
-  expect svg.contains("points='328,474 1000,474 1000,90 136,90 136,282'><title>3,3</title>")
-  expect svg.contains(hatching("328,570 1000,570 1000,474 328,474", "1,1, tied with 3,3").text())
-  expect svg.contains(worst_ring(904.0, 570.0, 16.0).text())
-  expect svg.contains(dot(40, 570, 13.0, :stays))
-  expect not svg.contains("former region")
+  sight = look_at(draw_today(today(), field))
+  expect sight.find(:region, "328,474 1000,474 1000,90 136,90 136,282")?.hover == "3,3"
+  expect sight.find(:tie, "328,570 1000,570 1000,474 328,474")?.hover == "1,1, tied with 3,3"
+  expect sight.find(:ring, "904,570")?.radius == 17.5
+  expect has_dot(sight, "40,570", 13.0, :stays)
+  expect not sight.captions().has("former region")
 }
 
+const first_region = "40,570 1000,570 1000,474 328,474 136,282 136,90 40,90"
+
 test "a closure's map shows the former region, and who travels farther" {
-  svg = draw_proposal(today(), :close(0), field)
-  expect svg.contains(
-    former_outline("40,570 1000,570 1000,474 328,474 136,282 136,90 40,90").text()
-  )
-  expect svg.contains("points='40,570 1000,570 1000,90 40,90'><title>3,3</title>")
-  expect svg.count("<title>1,1") == 1 and svg.contains("<title>1,1 (closed)</title>")
-  expect svg.contains("1,1 (closed)")
-  expect look_at(svg).mark_at((136.0, 474.0)) == :closed
-  expect ["former region", "travel farther", "move, same trip"].all(key => svg.contains(key))
-  expect not svg.contains("travel less")
-  expect svg.contains(dot(40, 570, 13.0, :farther))
-  expect svg.contains(dot(904, 570, 6.5, :as_far))
-  expect svg.contains(dot(520, 90, 3.25, :stays))
+  sight = look_at(draw_proposal(today(), :close(0), field))
+  expect sight.find(:former_region, first_region) is not none
+  expect sight.find(:region, "40,570 1000,570 1000,90 40,90")?.hover == "3,3"
+  hovers = sight.shapes.map(shape => shape.hover)
+  expect hovers.filter(hover => hover.starts_with("1,1")) == ["1,1 (closed)"]
+  expect sight.label_texts().has("1,1 (closed)")
+  expect sight.mark_at((136.0, 474.0)) == :closed
+  expect sight.captions().has(each("former region", "travel farther", "move, same trip"))
+  expect not sight.captions().has("travel less")
+  expect has_dot(sight, "40,570", 13.0, :farther)
+  expect has_dot(sight, "904,570", 6.5, :as_far)
+  expect has_dot(sight, "520,90", 3.25, :stays)
 }
 
 test "an opening's map shows who travels less, and escapes the name" {
   svg = draw_proposal(today(), :open(Office { name: "<A&B>", at: Point { x: 12, y: 0 } }), field)
-  expect svg.contains(dot(904, 570, 6.5, :nearer))
+  sight = look_at(svg)
+  expect has_dot(sight, "904,570", 6.5, :nearer)
+  expect sight.find(:mark, "1000,570")?.hover == "<A&B>, outside at (12, 0)"
+
+  // The viewer undoes escapes, so these look at the file itself.
   expect svg.contains("&lt;A&amp;B&gt;, outside at (12, 0)")
-  expect svg.contains("translate(1000 570)")
   expect not svg.contains("<A&B>")
 }
 
 fn draw_plan(plan: Plan) -> Text { draw_proposal(today(), :plan("p", plan), field) }
 
 test "a move's map marks the site that's left, and colors those who keep their office" {
-  svg = draw_plan(Plan { changes: [:move(Point { x: 0, y: 0 }), :keep], openings: [] })
-  expect svg.contains(
-    former_outline("40,570 1000,570 1000,474 328,474 136,282 136,90 40,90").text()
-  )
-  expect look_at(svg).mark_at((136.0, 474.0)) == :closed
-  expect look_at(svg).mark_at((40.0, 570.0)) == :open
-  expect [">1,1 (moved)<", ">1,1</text>", "former region"].all(text => svg.contains(text))
-  expect svg.contains(dot(40, 570, 13.0, :nearer))
+  sight = look_at(draw_plan(Plan { changes: [:move(Point { x: 0, y: 0 }), :keep], openings: [] }))
+  expect sight.find(:former_region, first_region) is not none
+  expect sight.mark_at((136.0, 474.0)) == :closed
+  expect sight.mark_at((40.0, 570.0)) == :open
+  expect sight.label_texts() == ["1,1", "1,1 (moved)", "3,3"]
+  expect sight.captions().has("former region")
+  expect has_dot(sight, "40,570", 13.0, :nearer)
 }
 
 test "an office that's moved to where it stands is outlined, but leaves no site" {
-  svg = draw_plan(Plan { changes: [:keep, :move(Point { x: 3, y: 3 })], openings: [] })
-  expect svg.contains(former_outline("328,474 1000,474 1000,90 136,90 136,282").text())
-  expect not svg.contains("(moved)")
-}
-
-fn number_after(text: Str, start: Str) -> F64 {
-  rest = text.cut_text(start).1 else panic("the text has that")
-  rest.split_in(ascii_set(" )\"")).first()?.to_float() else panic("a number follows")
+  sight = look_at(draw_plan(Plan { changes: [:keep, :move(Point { x: 3, y: 3 })], openings: [] }))
+  expect sight.find(:former_region, "328,474 1000,474 1000,90 136,90 136,282") is not none
+  expect sight.label_texts() == ["1,1", "3,3"]
+  expect sight.all(:mark).map(mark => mark.hover) == ["1,1", "3,3"]
 }
 
 test "a label goes below its mark just if another is in the way above" {
@@ -101,60 +100,51 @@ test "a label keeps off a mark, and four offices at a site are all labeled" {
   expect stacked.labels.filter(label => label.top > 210.0).map(label => label.text) == ["Center"]
 }
 
-test "the whole legend fits in the picture, whichever keys it has" {
+test "the whole legend fits in the picture, whichever items it has" {
   // If the first office moves east, these three travel farther, as far and less.
   places = places_at([(0, 0, 1), (6, 0, 1), (4, 0, 1)]).filter(_ => each(true, false))
   before = Coverage(network_at([(2, 0), (8, 0)]), places)
   plan = Plan { changes: [:move(Point { x: 4, y: 0 }), :keep], openings: [] }
   area = Area { ..field, north: each(1, 10, 1000) }
-  svg = draw_proposal(before, :plan("p", plan), area)
+  sight = look_at(draw_proposal(before, :plan("p", plan), area))
 
-  keys = svg.split_text("<g transform='translate").list()[1..]
-  expect keys.size == 6 + places.size
-  expect Set.of(keys.map(key => copy key.cut(')').0)).size == keys.size
-  for key in keys {
-    label = (key.cut_text("y='5'>").1 else panic("a key has a label")).cut('<').0
+  expect sight.legend.size == 6 + places.size
+  expect sight.cut_off() == [] and sight.overprinted() == []
 
-    // At this size, no common sans-serif font averages 9 pixels a letter.
-    expect number_after(key, "(") + 16.0 + 9.0 * F64(label.size) <= number_after(svg, "width=\"")
-    expect number_after(key, " ") + 14.0 <= number_after(svg, "height=\"")
-  }
+  // Lines are 28 pixels apart, and the last has its half of that too.
+  expect sight.legend.all(item => item.at.1 + 14.0 <= sight.height)
 }
 
 test "a spur is drawn, even where nobody lives" {
-  svg = draw_today(Coverage(network_at([(1, 2), (2, 3), (2, 1)]), []), field)
-  expect svg.contains(ribbon((232.0, 378.0), (1000.0, 378.0), region_colors[0], "1,2").text())
+  sight = look_at(draw_today(Coverage(network_at([(1, 2), (2, 3), (2, 1)]), []), field))
+  spur = sight.find(:spur, "232,378 1000,378") else panic("the spur is drawn")
+  expect spur.hover == "1,2" and spur.color == region_colors[0]
 }
 
 test "a tall area is scaled to fit its height" {
   tall = Area { west: 0, south: 0, east: 5, north: 10 }
-  expect draw_today(Coverage(network_at([(1, 1)]), []), tall)
-    .contains("points='40,1050 520,1050 520,90 40,90'")
+  sight = look_at(draw_today(Coverage(network_at([(1, 1)]), []), tall))
+  expect sight.find(:region, "40,1050 520,1050 520,90 40,90") is not none
 }
 
 test "people who travel farther aren't painted over by their neighbors who stay" {
   country = Area { west: 0, south: 0, east: 9600, north: 9600 }
   town = places_at([(4800, 4800, 100), (4810, 4800, 400), (4810, 4801, 400), (4811, 4800, 400)])
-  svg = draw_proposal(Coverage(network_at([(4000, 4800), (5610, 4800)]), town), :close(0), country)
-  after_red = svg.cut_text(dot(520, 570, 6.5, :farther)).1 else panic("the red dot is drawn")
-  expect not after_red.contains("400 people at")
+  before = Coverage(network_at([(4000, 4800), (5610, 4800)]), town)
+  top = own_dots(look_at(draw_proposal(before, :close(0), country))).last()
+    else panic("there are dots")
+  expect (top.position(), top.radius) == ("520,570", 6.5) and top.color == Fate.farther.color
 }
 
 test "people can be seen in a long, thin area" {
   strip = Area { west: 0, south: 0, east: 1_000_000_000, north: 1 }
   people = places_at([(0, 0, 5), (900_000_000, 0, 700)])
   svg = draw_proposal(Coverage(network_at([(0, 0), (1_000_000_000, 0)]), people), :close(1), strip)
-  expect svg.contains(dot(904, 90, 13.0, :farther))
+  expect has_dot(look_at(svg), "904,90", 13.0, :farther)
 }
 
-// The radius and fate of each point's own dot, from the bottom of the picture to the top.
-fn dots_in(svg: Str) -> List<(F64, Fate)> {
-  svg.lines().filter(line => line.contains("<title>")).filter_map(line => {
-    (radius, rest) = (try line.strip_prefix("<circle cx")?.cut_text(" r='").1).cut('\'')
-    shown = try Fate.all.first_where(candidate => (rest else "").contains(candidate.color))
-    (radius.to_float() else panic("a radius is a number"), shown)
-  })
-}
+// Each point's own dot, from the bottom to the top. The small ones inside marks have no hover.
+fn own_dots(sight: Sight) -> List<Shape> { sight.all(:dot).filter(dot => not dot.hover.is_empty()) }
 
 type Crowd = List<(Point, coverage.People)> where it.size <= 100
 
@@ -169,10 +159,12 @@ test "in any area, everyone can be seen, with movers on top and those worse off 
     .map((at, people) => Place { at, people })
   before = Coverage(network_at([sites.0, sites.1].map(at => (at.x, at.y))), places)
   proposal: Proposal = if is_closure { :close(0) } else { :open(Office { name: "N", at: sites.2 }) }
-  dots = dots_in(draw_proposal(before, proposal, area))
+  dots = own_dots(look_at(draw_proposal(before, proposal, area)))
   expect dots.size == places.size
-  expect dots.all(((radius, _)) => radius >= 1.5)
-  expect dots.map(((_, shown)) => (shown != :stays, shown == :farther)).is_sorted()
+  expect dots.all(dot => dot.radius >= 1.5 and Fate.all.any(shown => shown.color == dot.color))
+  expect dots
+    .map(dot => (dot.color != Fate.stays.color, dot.color == Fate.farther.color))
+    .is_sorted()
 }
 
 // The cases from the ticket on maps that hide what matters.
@@ -255,10 +247,10 @@ test "a map of 1,200 offices shows the regions, the closed office and who travel
   expect sight.mark_at(view.point(offices[20].at)) == :closed
 
   // The marks take up less than a tenth of the map, and none of them is on the label.
-  marks = sight.shapes.filter(shape => shape.is_mark)
+  marks = sight.all(:mark)
   expect marks.size == 1200
   expect marks.sum(mark => 4.0 * mark.radius * mark.radius) < 0.1 * map_size * map_size
-  expect not marks.any(mark => is_near(sight.labels[0], (mark.x, mark.y), mark.radius, mark.radius))
+  expect not marks.any(mark => is_near(sight.labels[0], mark.points[0], mark.radius, mark.radius))
 
   farther = impact.assess(before, :close(20)).moves.filter(move => fate(move) == :farther)
   seen = farther.count(move => sight.dot_at(view.point(move.before.place.at)) == Fate.farther.color)
@@ -501,7 +493,7 @@ test "every office has a mark with its whole label, and marks are smaller past 6
 ) {
   sight = scene.look()
   roles = scene.roles()
-  marks = sight.shapes.filter(shape => shape.is_mark)
+  marks = sight.all(:mark)
   expect marks.size == roles.size
   expect marks.all(mark => if scene.fill_to == 61 { mark.radius < 7.0 } else { mark.radius == 9.0 })
   expect roles.all(role => sight.hover_at(scene.pixel(role.at)).has(role.name + role.rest))

@@ -1,24 +1,45 @@
-// Reads a map's SVG back, to tell a test what someone who looks at it would see.
+// Reads a map's SVG back, to tell a test what someone who looks at it would see. It goes by how
+// things look, and shares no code or measure with the program.
+
+pub type Pixel = (F64, F64)
 
 // A line of text, the pixels that it takes up, and how many shapes were drawn before it.
 pub data Writing { text: Text, left: F64, right: F64, top: F64, bottom: F64, depth: Size }
 
-// A square mark or a round dot. Its radius includes its outline. A mark's hover is its group's
-// title.
-pub data Shape { is_mark: Bool, x: F64, y: F64, radius: F64, fill: Text, hover: Text }
+pub type Kind =
+  | region         // A polygon with a color.
+  | tie            // A hatched one.
+  | former_region  // A dashed one.
+  | spur           // A thick line.
+  | dot            // A filled circle.
+  | ring           // An empty one.
+  | mark           // A square.
+
+pub data Shape {
+  kind: Kind,
+  points: List<Pixel>,  // Its corners or its ends, or else just its center.
+  radius: F64 = 0.0,    // For a circle or a square, with its outline.
+  color: Text,
+  hover: Text = "",
+}
 
 // An upright line from a label to its mark.
 pub data Leader { x: F64, top: F64, bottom: F64 }
+
+// `at` is the center of the symbol.
+pub data LegendItem { at: Pixel, caption: Writing }
 
 pub data Sight {
   width: F64,
   height: F64,
   headings: List<Writing> = [],
   labels: List<Writing> = [],
-  legend: List<Writing> = [],
+  legend: List<LegendItem> = [],
   leaders: List<Leader> = [],
   shapes: List<Shape> = [],  // From the bottom to the top, without the legend's.
 }
+
+// Reading the SVG.
 
 // The widths of ' ' to '~' in DejaVu Sans Bold, which is among the widest of the common fonts. They
 // are in hundredths of the font's size.
@@ -34,24 +55,42 @@ fn real_width(text: Str, size: F64) -> F64 {
   F64(text.char_list().sum(c => ascii_widths.get(Int(c) - 32) else 123)) * size / 100.0
 }
 
-fn attribute(tag: Str, name: Str) -> Str? { (try tag.cut_text(" {name}='").1).cut('\'').0 }
+// An opening or closing tag. It has single quotes, whichever kind the file had.
+data Tag { text: Text }
 
-fn number(tag: Str, name: Str) -> F64? { attribute(tag, name)?.to_float() }
+fn Tag.name(self) -> Str { @text.cut(' ').0 }
+
+fn Tag.attribute(self, name: Str) -> Str? { (try @text.cut_text(" {name}='").1).cut('\'').0 }
+
+fn Tag.number(self, name: Str) -> F64? { @attribute(name)?.to_float() }
+
+// As in SVG, a coordinate that's left out is 0.
+fn Tag.pixel(self, x: Str, y: Str, origin: Pixel) -> Pixel {
+  (origin.0 + (@number(x) else 0.0), origin.1 + (@number(y) else 0.0))
+}
+
+fn read_pixel(text: Str) -> Pixel {
+  [some(x), some(y)] = text.split_in(ascii_set(", ")).map(number => number.to_float())
+    else panic("a pixel is two numbers")
+  (x, y)
+}
 
 fn unescaped(text: Str) -> Text {
-  text.replace("&lt;", "<").replace("&gt;", ">").replace("&amp;", "&")
+  text.replace("&lt;", "<").replace("&gt;", ">").replace("&quot;", "\"").replace("&amp;", "&")
 }
 
-fn translation(tag: Str) -> (F64, F64)? {
-  (x, y) = (try attribute(tag, "transform")).trim_prefix("translate(").trim_suffix(")").cut(' ')
-  (try x.to_float(), try y?.to_float())
+// A <g> tag that's still open, and how many shapes were drawn before it.
+data Group { origin: Pixel, depth: Size, hover: Text = "" }
+
+fn Tag.origin(self) -> Pixel? {
+  @attribute("transform").map(shift => read_pixel(shift.trim_prefix("translate(").trim_suffix(")")))
 }
 
-fn read_writing(tag: Str, text: Str, origin: (F64, F64), depth: Size) -> Writing {
-  (x, y) = (origin.0 + (number(tag, "x") else 0.0), origin.1 + (number(tag, "y") else 0.0))
-  size = number(tag, "font-size") else 14.0
+fn Tag.writing(self, text: Str, origin: Pixel, depth: Size) -> Writing {
+  (x, y) = @pixel("x", "y", origin)
+  size = @number("font-size") else 14.0
   width = real_width(text, size)
-  left = match attribute(tag, "text-anchor") else "start" {
+  left = match @attribute("text-anchor") else "start" {
     "middle" => x - width / 2.0
     "end" => x - width
     else => x
@@ -60,57 +99,98 @@ fn read_writing(tag: Str, text: Str, origin: (F64, F64), depth: Size) -> Writing
   Writing { text, left, right: left + width, top: y - 0.93 * size, bottom: y + 0.24 * size, depth }
 }
 
-// It's none for the background, and for a ring.
-fn read_shape(tag: Str, origin: (F64, F64), hover: Str) -> Shape? {
-  fill = try attribute(tag, "fill")
-  if fill == "none" { return none }
-  is_mark = tag.starts_with("rect")
-  radius = if is_mark { -(try number(tag, "x")) } else { try number(tag, "r") }
+fn Tag.polygon(self) -> Shape {
+  color = @attribute("fill") else panic("a polygon has a fill")
+  corners = @attribute("points") else panic("a polygon has corners")
+  kind: Kind = if color == "url(#hatch)" {
+    :tie
+  } else if @attribute("stroke-dasharray") is not none {
+    :former_region
+  } else {
+    :region
+  }
+
+  Shape { kind, points: corners.split(' ').map(read_pixel), color }
+}
+
+fn Tag.spur(self, group: Group) -> Shape {
   Shape {
-    is_mark,
-    x: origin.0 + (number(tag, "cx") else 0.0),
-    y: origin.1 + (number(tag, "cy") else 0.0),
-    radius: radius + (number(tag, "stroke-width") else 0.0) / 2.0,
-    fill,
-    hover,
+    kind: :spur,
+    points: [@pixel("x1", "y1", group.origin), @pixel("x2", "y2", group.origin)],
+    color: @attribute("stroke") else panic("a line has a color"),
+    hover: group.hover,
   }
 }
 
-fn read_leader(tag: Str) -> Leader? {
+fn Tag.half_outline(self) -> F64 { (@number("stroke-width") else 0.0) / 2.0 }
+
+fn Tag.circle(self, group: Group) -> Shape {
+  color = @attribute("fill") else panic("a circle has a fill")
+  Shape {
+    kind: if color == "none" { :ring } else { :dot },
+    points: [@pixel("cx", "cy", group.origin)],
+    radius: (@number("r") else panic("a circle has a radius")) + @half_outline(),
+    color,
+  }
+}
+
+fn Tag.mark(self, group: Group) -> Shape {
+  half = (@number("width") else panic("a mark has a width")) / 2.0
+  (left, top) = @pixel("x", "y", (0.0, 0.0))
+  Shape {
+    kind: :mark,
+    points: [(group.origin.0 + (left + half), group.origin.1 + (top + half))],
+    radius: half + @half_outline(),
+    color: @attribute("fill") else panic("a mark has a fill"),
+    hover: group.hover,
+  }
+}
+
+fn Tag.leader(self) -> Leader? {
   [x, top, bottom] =
-    (try attribute(tag, "d")?.strip_prefix("M")).split_in(ascii_set(" V")).list() else return none
+    (try @attribute("d")?.strip_prefix("M")).split_in(ascii_set(" V")).list() else return none
   Leader { x: try x.to_float(), top: try top.to_float(), bottom: try bottom.to_float() }
 }
 
 pub fn look_at(svg: Str) -> Sight {
-  var sight = Sight { width: 0.0, height: 0.0 }, is_legend = false, title = ""
-  var origins: List<(F64, F64)> = [(0.0, 0.0)]
+  var sight = Sight { width: 0.0, height: 0.0 }, previous = ""
+  var groups: List<Group> = [Group { origin: (0.0, 0.0), depth: 0 }]
   for piece in svg.split('<') {
-    // Only the legend's groups have single quotes.
-    if piece.starts_with("g transform='") { is_legend = true }
-    normalized = piece.replace("\"", "'")
-    (tag, content) = normalized.cut('>')
-    origin = origins[origins.size - 1]
-    match tag.cut(' ').0 {
+    (inside, content) = piece.cut('>')
+    tag = Tag { text: inside.replace("\"", "'") }
+    group = groups[groups.size - 1]
+    is_grouped = groups.size > 1
+    match tag.name() {
       "svg" => {
-        sight.width = number(tag, "width") else panic("a picture has a width")
-        sight.height = number(tag, "height") else panic("a picture has a height")
+        sight.width = tag.number("width") else panic("a picture has a width")
+        sight.height = tag.number("height") else panic("a picture has a height")
       }
-      "g" => {
-        origins.push(translation(tag) else origin)
-        title = ""
+      "g" => groups.push(Group { origin: tag.origin() else group.origin, depth: sight.shapes.size })
+      "/g" => groups.truncate(groups.size - 1)
+      "title" => if previous == "g" {
+        groups[groups.size - 1].hover = unescaped(content else "")
+      } else {
+        sight.shapes[sight.shapes.size - 1].hover = unescaped(content else "")
       }
-      "title" => title = unescaped(content else "")
-      "/g" => origins.truncate(origins.size - 1)
-      "rect" | "circle" => if not is_legend and read_shape(tag, origin, title) is some(shape) {
-        sight.shapes.push(shape)
+      "polygon" => sight.shapes.push(tag.polygon())
+      "circle" => sight.shapes.push(tag.circle(group))
+
+      // The other rectangles are the background and the hatching's stripe.
+      "rect" => if is_grouped { sight.shapes.push(tag.mark(group)) }
+
+      // A spur is a group of lines, of which the last is on top.
+      "line" => {
+        sight.shapes.truncate(group.depth)
+        sight.shapes.push(tag.spur(group))
       }
-      "path" => sight.leaders.push(read_leader(tag) else panic("a path is a leader"))
+      "path" => sight.leaders.push(tag.leader() else panic("a path is a leader"))
       "text" => {
-        writing = read_writing(tag, unescaped(content else ""), origin, sight.shapes.size)
-        if is_legend {
-          sight.legend.push(writing)
-        } else if sight.headings.size < 2 {
+        writing = tag.writing(unescaped(content else ""), group.origin, sight.shapes.size)
+        if is_grouped {
+          // A group with text in it is an item of the legend, and its shapes are only a symbol.
+          sight.shapes.truncate(group.depth)
+          sight.legend.push(LegendItem { at: group.origin, caption: writing })
+        } else if sight.shapes.is_empty() {
           sight.headings.push(writing)
         } else {
           sight.labels.push(writing)
@@ -118,12 +198,26 @@ pub fn look_at(svg: Str) -> Sight {
       }
       else => {}
     }
+
+    previous = tag.name()
   }
 
   sight
 }
 
-pub fn Sight.writings(self) -> List<Writing> { @headings + @labels + @legend }
+// What can be seen.
+
+// Its points, written as in "40,90 136,90".
+pub fn Shape.position(self) -> Text { @points.map(((x, y)) => "{x},{y}").join(" ") }
+
+pub fn Sight.all(self, kind: Kind) -> List<Shape> { @shapes.filter(shape => shape.kind == kind) }
+
+// The lowest shape of that kind in just that position.
+pub fn Sight.find(self, kind: Kind, position: Str) -> Shape? {
+  @shapes.first_where(shape => shape.kind == kind and shape.position() == position)
+}
+
+fn Sight.writings(self) -> List<Writing> { @headings + @labels + @legend.map(item => item.caption) }
 
 // The text that runs off the picture.
 pub fn Sight.cut_off(self) -> List<Writing> {
@@ -133,34 +227,42 @@ pub fn Sight.cut_off(self) -> List<Writing> {
 
 pub fn Sight.label_texts(self) -> List<Text> { @labels.map(label => label.text).sorted() }
 
-fn Shape.covers(self, at: (F64, F64)) -> Bool {
-  (across, down) = ((at.0 - @x).abs(), (at.1 - @y).abs())
-  @radius > if @is_mark { max(across, down) } else { (across * across + down * down).sqrt() }
+pub fn Sight.captions(self) -> List<Text> { @legend.map(item => item.caption.text) }
+
+// Only dots and marks hide what's below them.
+fn Shape.covers(self, at: Pixel) -> Bool {
+  (across, down) = ((at.0 - @points[0].0).abs(), (at.1 - @points[0].1).abs())
+  match @kind {
+    :mark => max(across, down) < @radius
+    :dot => (across * across + down * down).sqrt() < @radius
+    else => false
+  }
 }
 
 // Whether a label is drawn over that shape, at a pixel.
-fn Sight.is_overwritten(self, shape: Size, at: (F64, F64)) -> Bool {
+fn Sight.is_overwritten(self, shape: Size, at: Pixel) -> Bool {
   @labels.any(it => it.depth > shape and it.left < at.0 < it.right and it.top < at.1 < it.bottom)
 }
 
 // The color of the dot that's on top at a pixel, unless it's hidden or too small to see.
-pub fn Sight.dot_at(self, at: (F64, F64)) -> Text? {
+pub fn Sight.dot_at(self, at: Pixel) -> Text? {
   top = try @shapes.find_last_where(shape => shape.covers(at))
   dot = @shapes[top]
-  if dot.is_mark or dot.radius < 1.5 or @is_overwritten(top, at) { none } else { dot.fill }
+  if dot.kind is :mark or dot.radius < 1.5 or @is_overwritten(top, at) { none } else { dot.color }
 }
 
 pub type Look = open | closed | unclear
 
 // The mark on top at a pixel is dark if it's open and white if it's closed, and has to show around
 // any dot that's drawn over it.
-pub fn Sight.mark_at(self, at: (F64, F64)) -> Look {
-  top = @shapes.find_last_where(shape => shape.is_mark and shape.covers(at)) else return :unclear
+pub fn Sight.mark_at(self, at: Pixel) -> Look {
+  top = @shapes.find_last_where(shape => shape.kind is :mark and shape.covers(at))
+    else return :unclear
   mark = @shapes[top]
   is_blotted = @shapes[top + 1..].any(dot => dot.covers(at) and dot.radius > 0.6 * mark.radius)
   if is_blotted or @is_overwritten(top, at) { return :unclear }
 
-  match mark.fill {
+  match mark.color {
     "#1d232a" => :open
     "white" => :closed
     else => :unclear
@@ -183,7 +285,7 @@ pub fn Sight.overprinted(self) -> List<(Text, Text)> {
 }
 
 // The lines that the mark on top at a pixel shows on hover.
-pub fn Sight.hover_at(self, at: (F64, F64)) -> List<Text> {
-  top = @shapes.last_where(shape => shape.is_mark and shape.covers(at)) else return []
+pub fn Sight.hover_at(self, at: Pixel) -> List<Text> {
+  top = @shapes.last_where(shape => shape.kind is :mark and shape.covers(at)) else return []
   top.hover.lines().map(line => copy line)
 }

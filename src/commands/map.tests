@@ -3,16 +3,17 @@ import server/scenarios { CommandResult, run_command, write_file }
 import ../main {
   edge_inputs, inner_inputs, refused, with_edge_offices, with_inner_offices, with_tool,
 }
-import ../model { Change, Positions, Rows, World, regions_of }
-import ../viewer { look_at }
+import ../model { Change, Figure, Positions, Rows, World, regions_of }
+import ../viewer { Shape, look_at }
 import ./regions { expect_regions }
 
 test "map draws today or one proposal" with scenarios {
   with_edge_offices(() => {
-    today = run_command("map {edge_inputs}").stdout
-    expect today.contains(">Today</text>")
-    expect today.contains("<title>3,000 people at (9, 0), 1 from Mid</title>")
-    expect run_command("map {edge_inputs} --close Mid").stdout.contains(">Close Mid</text>")
+    today = look_at(run_command("map {edge_inputs}").stdout)
+    expect today.headings[0].text == "Today"
+    expect today.all(:dot).any(dot => dot.hover == "3,000 people at (9, 0), 1 from Mid")
+    closure = look_at(run_command("map {edge_inputs} --close Mid").stdout)
+    expect closure.headings[0].text == "Close Mid"
     expect run_command("map {edge_inputs} --close Mid --open New,1,1")
       == refused("this command shows one proposal at a time")
   })
@@ -30,50 +31,20 @@ test "a plan's map is drawn to the byte" with scenarios {
 
 // Whole maps, compared with the model.
 
-fn attribute(tag: Str, name: Str) -> Text {
-  rest = tag.cut_text(" {name}='").1 else panic("the tag has that attribute")
-  rest.cut('\'').0
-}
-
-// Each heading, shape and hover text on a map, in order, as far as the legend.
-fn marks(svg: Str) -> List<Text> {
-  drawing = svg.cut_text("<g transform='translate(49 ").0.replace("\"", "'")
-  var found = List<Text>()
-  for tag in drawing.split('<') {
-    if tag.starts_with("polygon") {
-      kind = if tag.contains("#hatch") {
-        "tie"
-      } else if tag.contains("dash") {
-        "former"
-      } else {
-        "region"
-      }
-
-      found.push("{kind} {attribute(tag, "points")}")
-    } else if tag.starts_with("line") and attribute(tag, "stroke-width") == "4" {
-      found.push(
-        "spur {attribute(tag, "x1")},{attribute(tag, "y1")} {attribute(tag, "x2")},{attribute(tag, "y2")}"
-      )
-    } else if tag.starts_with("circle") {
-      found.push("circle {attribute(tag, "cx")},{attribute(tag, "cy")} {attribute(tag, "fill")}")
-    } else if tag.starts_with("g transform") {
-      found.push("office {attribute(tag, "transform")}")
-    } else if tag.starts_with("title") or (tag.starts_with("text") and not tag.contains("anchor")) {
-      found.push(tag.cut('>').1 else "")
-    }
-  }
-
-  found
+fn as_figure(shape: Shape) -> Figure {
+  color = if shape.kind is :dot { shape.color } else { "" }
+  Figure { kind: shape.kind, position: shape.position(), hover: shape.hover, color }
 }
 
 fn expect_map(world: World) {
   with_tool(() => {
-    svg = world.run("map offices people")
-    expect marks(svg) == world.marks_for_map()
+    sight = look_at(world.run("map offices people"))
+    expect sight.headings.map(heading => heading.text) == world.headings_for_map()
+    expect sight.shapes.map(as_figure) == world.figures_for_map()
 
     // Sites are 96 pixels apart, so a label has room unless offices share one on its row.
     sites = world.marked_sites()
-    shown = look_at(svg).label_texts()
+    shown = sight.label_texts()
     expect shown.all(text => sites.any(site => world.label(site) == text))
     for site in sites {
       row = sites.filter(other => other.y == site.y and world.has_label(other))

@@ -3,6 +3,7 @@ import csv
 import server/scenarios { run_command, write_file }
 import ../main { edge_inputs, printed, refused, with_edge_offices, with_inner_offices, with_tool }
 import ../model { Change, Positions, World }
+import ../viewer { look_at }
 
 test "regions lists polygons, ties and spurs, today or under one proposal" with scenarios {
   with_tool(() => {
@@ -79,7 +80,8 @@ test "a tie with one office can't be taken for a tie with two" with scenarios {
     write_file("people", "x,y,people\n")
     expect csv.rows(run_command("regions offices --area 0,0,1,1").stdout, ',')[2][..3]
       == ["tie", "A", "\"B; C\""]
-    expect run_command("map {edge_inputs}").stdout.contains("A, tied with &quot;B; C&quot;<")
+    ties = look_at(run_command("map {edge_inputs}").stdout).all(:tie)
+    expect ties.any(tie => tie.hover == "A, tied with \"B; C\"")
   })
 }
 

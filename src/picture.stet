@@ -35,14 +35,14 @@ const region_colors: List<Text> = [
 ]
 
 // What the map shows happening to a place's people. A dot is drawn over those of lower layers.
-table Fate | color: Str | label: Str        | layer: Size {
-  stays    | "#5b6570"  | "people"          | 0
-  farther  | "#d1352b"  | "travel farther"  | 2
-  as_far   | "#9a6a00"  | "move, same trip" | 1
-  nearer   | "#1568c4"  | "travel less"     | 1
+pub table Fate | color: Str | label: Str        | layer: Size {
+  stays        | "#5b6570"  | "people"          | 0
+  farther      | "#d1352b"  | "travel farther"  | 2
+  as_far       | "#9a6a00"  | "move, same trip" | 1
+  nearer       | "#1568c4"  | "travel less"     | 1
 }
 
-fn fate(move: Move) -> Fate {
+pub fn fate(move: Move) -> Fate {
   extra = move.extra_length()
   if extra > 0 { :farther } else if extra == 0 { :as_far } else { :nearer }
 }

@@ -207,6 +207,16 @@ pub fn look_at(svg: Str) -> Sight {
 
 // What can be seen.
 
+pub fn are_within(pixels: F64, a: Pixel, b: Pixel) -> Bool {
+  max((a.0 - b.0).abs(), (a.1 - b.1).abs()) < pixels
+}
+
+// The pixel is less than `across` from the text's sides, and less than `down` from its top or
+// bottom.
+pub fn Writing.is_near(self, pixel: Pixel, across: F64, down: F64) -> Bool {
+  @left - across < pixel.0 < @right + across and @top - down < pixel.1 < @bottom + down
+}
+
 // Its points, written as in "40,90 136,90".
 pub fn Shape.position(self) -> Text { @points.map(((x, y)) => "{x},{y}").join(" ") }
 

@@ -1,28 +1,22 @@
-// The map, as SVG. Only here are positions rounded, to a hundredth of a pixel.
+// The map, as SVG.
 import markup
 import ./coverage { Coverage, Place }
 import ./grid { Area, Point }
 import ./impact { Impact, Move, Proposal }
-import ./labels { Label, Layout }
-import ./lettering
+import ./picture/labels { Label, Layout }
+import ./picture/lettering
 import ./names { Phrase }
 import ./network { Network, Office }
+import ./picture/page { View, font_size, map_size, margin, rounded, whole }
 import ./regions { Region }
 import ./report { describe_people, describe_worst_served }
-import ./shapes { Corner, Polygon }
 
-// These are in pixels. The map's longer side is `map_size`.
-const map_size = 960.0
-const margin = 40.0
-const heading_height = 90.0
+// These are in pixels.
 const legend_height = 80.0  // This is with one line.
 const legend_line_height = 28.0
 const legend_gap = 17.0
 const largest_dot = 13.0
 const smallest_dot = 1.5
-const picture_width = 1040  // This is the map and its margins.
-const font_size = 14
-const title_size = 22
 const short_leader = 60
 const label_overhang = 28  // How far labels may go above and below the map.
 
@@ -45,34 +39,6 @@ pub table Fate | color: Str | label: Str        | layer: Size {
 pub fn fate(move: Move) -> Fate {
   extra = move.extra_length()
   if extra > 0 { :farther } else if extra == 0 { :as_far } else { :nearer }
-}
-
-// Turns positions into pixels, with north at the top.
-data View { area: Area, scale: F64 }
-
-fn View.new(area: Area) -> View {
-  View { area, scale: map_size / F64(max(area.east - area.west, area.north - area.south)) }
-}
-
-fn View.width(self) -> F64 { F64(@area.east - @area.west) * @scale }
-fn View.height(self) -> F64 { F64(@area.north - @area.south) * @scale }
-
-fn View.pixel(self, corner: Corner) -> (F64, F64) {
-  x = F64(corner.x - 2 * @area.west) / 2.0 * @scale
-  y = F64(2 * @area.north - corner.y) / 2.0 * @scale
-  (rounded(margin + x), rounded(heading_height + y))
-}
-
-fn View.point(self, at: Point) -> (F64, F64) { @pixel(Corner.of(at)) }
-
-fn rounded(pixels: F64) -> F64 { (pixels * 100.0).round() / 100.0 }
-
-fn whole(pixels: F64) -> Int {
-  pixels.round().to_int() else panic("a pixel is in the picture")
-}
-
-fn View.points(self, polygon: Polygon) -> Text {
-  polygon.corners.map(corner => @pixel(corner)).map(((x, y)) => "{x},{y}").join(" ")
 }
 
 pub fn draw_today(today: Coverage, area: Area) -> Text {
@@ -116,29 +82,17 @@ fn draw(title: Phrase, today: Network, impact: Impact, changed: [Size], view: Vi
   layers += draw_residents(marks, impact.after, fates, view)
   lines = wrap(legend_keys(impact, has_former: not changed.is_empty()))
   for i, keys in lines {
-    y = heading_height + view.height() + 40.0 + F64(i) * legend_line_height
+    y = view.bottom() + 40.0 + F64(i) * legend_line_height
     layers += draw_keys(keys, rounded(y))
   }
 
-  heading_room = picture_width - whole(margin)
-  heading = lettering.fit(title, title_size, heading_room)
-  worst_served = lettering.fit(describe_worst_served(impact.after), font_size, heading_room)
   extra_lines = F64(lines.size - 1) * legend_line_height
-  height = (heading_height + view.height() + legend_height + extra_lines).ceil()
-  svg: Html = """
-    <svg xmlns="http://www.w3.org/2000/svg" width="{picture_width}" height="{height}"
-      viewBox="0 0 {picture_width} {height}" font-family="sans-serif" font-size="{font_size}">
-    <pattern id="hatch" width="7" height="7" patternUnits="userSpaceOnUse">
-    <rect width="7" height="1" fill="#39424c" fill-opacity="0.55"/>
-    </pattern>
-    <rect width="100%" height="100%" fill="white"/>
-    <text font-size="{title_size}" font-weight="bold" x="{margin}" y="34">{heading}</text>
-    <text x="{margin}" y="58">{worst_served}</text>
-    {layers}</svg>
-
-    """
-
-  svg.xml()
+  page.svg(
+    title,
+    describe_worst_served(impact.after),
+    layers,
+    view.bottom() + legend_height + extra_lines,
+  )
 }
 
 fn color_of(region: Region) -> Str { region_colors[region.office % region_colors.size] }
@@ -292,16 +246,16 @@ fn place_labels(marks: [Mark], view: View) -> Layout {
   // Labels have all of the picture between the heading and the legend.
   room = labels.Box {
     left: 0,
-    top: whole(heading_height) - label_overhang,
-    right: picture_width,
-    bottom: whole(heading_height + view.height()) + label_overhang,
+    top: whole(page.map_top) - label_overhang,
+    right: page.width,
+    bottom: whole(view.bottom()) + label_overhang,
   }
 
   boxes = marks.map(mark => labels.square(mark.center(view), whole(mark.size.radius()) + 1))
   var layout = Layout(room)
   labeled = marks.filter(mark => mark.size is not :small)
   for mark in labeled.sorted_by(mark => not mark.is_changed) {
-    text = lettering.fit(mark.label, font_size, room: picture_width - 2 * labels.padding)
+    text = lettering.fit(mark.label, font_size, room: page.width - 2 * labels.padding)
     width = lettering.width(text, font_size) + 2 * labels.padding
 
     // One or two labels can go as far as the margin to be clear of every mark. Many would tangle.

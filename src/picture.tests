@@ -2,7 +2,7 @@
 import ./fixtures { network_at, places_at }
 import ./network { Change, Office, Plan }
 import ./picture/samples { county, county_with, office_at }
-import ./viewer { Pixel, Shape, Sight, look_at }
+import ./viewer { Shape, Sight, look_at }
 
 // One unit is 96 pixels, and the north-west corner is at (40, 90).
 const field = Area { west: 0, south: 0, east: 10, north: 5 }
@@ -19,8 +19,6 @@ const first_region = "40,570 1000,570 1000,474 328,474 136,282 136,90 40,90"
 // Where the county has its offices.
 const center_pixel = (328.0, 330.0)
 const east_pixel = (904.0, 330.0)
-
-pub fn pixel_in(area: Area, at: Point) -> Pixel { View(area).point(at) }
 
 fn has_dot(sight: Sight, position: Str, radius: F64, fate: Fate) -> Bool {
   sight.find(:dot, position) is some(dot) and dot.radius == radius and dot.color == fate.color
@@ -188,7 +186,7 @@ test "a map of 1,200 offices shows the regions, the closed office and who travel
   // The marks take up less than a tenth of the map, and none of them is on the label.
   marks = sight.all(:mark)
   expect marks.size == 1200
-  expect marks.sum(mark => 4.0 * mark.radius * mark.radius) < 0.1 * map_size * map_size
+  expect marks.sum(mark => 4.0 * mark.radius * mark.radius) < 0.1 * view.width() * view.height()
   expect not marks.any(mark => sight.labels[0].is_near(mark.points[0], mark.radius, mark.radius))
 
   farther = impact.assess(before, :close(20)).moves.filter(move => fate(move) == :farther)

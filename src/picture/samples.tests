@@ -4,8 +4,9 @@ import ../fixtures { places_at }
 import ../grid { Area, Coordinate, Point }
 import ../impact { Proposal }
 import ../network { Network, Office, Plan }
-import ../picture { draw_proposal, pixel_in }
+import ../picture { draw_proposal }
 import ../viewer { Pixel, Sight, look_at }
+import ./page { View }
 
 // One unit is 48 pixels.
 pub const county = Area { west: 0, south: 0, east: 20, north: 10 }
@@ -145,5 +146,5 @@ pub fn GeneratedMap.look(self) -> Sight {
 
 // Where a site is marked.
 pub fn GeneratedMap.pixel(self, site: Point) -> Pixel {
-  pixel_in(@proportions.area, @proportions.area.closest_point(site))
+  View(@proportions.area).point(@proportions.area.closest_point(site))
 }

@@ -1,6 +1,6 @@
 // How wide the map's text is, and how it's made to fit. Sizes are in pixels.
 import unicode
-import ./names { Phrase }
+import ../names { Phrase }
 
 const narrow = ascii_set("abcdefghijklnopqrstuvxyz0123456789 .,:-()/_'")
 

@@ -1,6 +1,9 @@
 // Maps of chosen layouts, part by part. The rules for generated maps are in picture/any_map.tests.
 import ./fixtures { network_at, places_at }
+import ./coverage { Place }
+import ./grid { Point }
 import ./network { Change, Office, Plan }
+import ./picture/ground { region_colors }
 import ./picture/samples { county, county_with, office_at }
 import ./viewer { Shape, Sight, look_at }
 

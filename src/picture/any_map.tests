@@ -2,9 +2,10 @@
 import ../grid { Point }
 import ../impact { Move }
 import ../network { Office }
-import ../picture { Fate, draw_proposal, fate }
+import ../picture { draw_proposal }
 import ../report { describe_people }
 import ../viewer { Pixel, Sight, Writing, are_within, look_at }
+import ./dots { Fate, fate }
 import ./samples { ExpectedMark, GeneratedMap, GeneratedName, county, county_with }
 
 // The map's measures, in pixels. They're written out again here, so that a slip in the program

@@ -153,11 +153,11 @@ in src/proofs/.
 
 **The map's labels,** as the boxes that are set aside for them:
 - Every box is inside the space that's given to labels, and no two overlap.
-- A label is added whenever one of the spots that are tried for it is found free. That a free spot
+- A label is added whenever one of the positions that are tried for it is found free. That a free one
   is always recognized is only tested.
 
 ## What's only tested
-- That the labels' space is inside the picture, that text fits its box, which spots are tried, and who
+- That the labels' space is inside the picture, that text fits its box, which positions are tried, and who
   has first choice. Generated maps are read back with a real font's widths. They also test that open
   sites look open, that the people at a site show, and that each office has its hover text.
 - Whatever has no width: the spurs, points exactly on a border, and that an outline has no repeated

@@ -3,6 +3,7 @@ import ./fixtures { network_at, places_at }
 import ./coverage { Place }
 import ./grid { Point }
 import ./network { Change, Office, Plan }
+import ./picture/dots { Fate, fate }
 import ./picture/ground { region_colors }
 import ./picture/samples { county, county_with, office_at }
 import ./viewer { Shape, Sight, look_at }

@@ -11,7 +11,7 @@ const largest_dot = 13.0
 const smallest_dot = 1.5
 
 // What the map shows happening to a place's people. A dot is drawn over those of lower layers.
-pub table Fate | color: Str | label: Str        | layer: Size {
+pub table Fate | color: Str | caption: Str      | layer: Size {
   stays        | "#5b6570"  | "people"          | 0
   farther      | "#d1352b"  | "travel farther"  | 2
   as_far       | "#9a6a00"  | "move, same trip" | 1

@@ -37,19 +37,24 @@ fn Box.contains(self, inner: Box) -> Bool {
 // The part of its box that text keeps to, if it's narrower than its estimate.
 pub type Anchor = start | middle | end
 
-// A place for a label. The leader is a line to its mark, and is empty if the two are side by side.
-pub data Spot {
+// Where a label might go. The leader is a line to its mark, and is empty if they're side by side.
+pub data Placement {
   box: Box,
   anchor: Anchor,
   leader: Box = Box { left: 0, top: 0, right: 0, bottom: 0 },
 }
 
-fn Spot.clashes(self, other: Spot) -> Bool {
+fn Placement.clashes(self, other: Placement) -> Bool {
   @box.overlaps(other.box) or @box.overlaps(other.leader) or @leader.overlaps(other.box)
 }
 
-// The places for a mark's label, best first: above, below, to either side, and then farther off.
-pub fn spots_around(center: (Int, Int), width: Int, max_leader: Size, room: Box) -> List<Spot> {
+// Where a mark's label can go, best first: above, below, to either side, and then farther off.
+pub fn placements_around(
+  center: (Int, Int),
+  width: Int,
+  max_leader: Size,
+  room: Box,
+) -> List<Placement> {
   (x, y) = center
   mark = square(center, gap)
 
@@ -62,17 +67,17 @@ pub fn spots_around(center: (Int, Int), width: Int, max_leader: Size, room: Box)
     (x - width / 2, :middle)
   }
 
-  var spots = List<Spot>()
+  var placements = List<Placement>()
   for lift in 0..=max_leader by 3 {
     (above, below) = (mark.top - lift, mark.bottom + lift)
     for (left, anchor) in [centered, (mark.left, Anchor.start), (mark.right - width, Anchor.end)] {
-      spots.push(Spot {
+      placements.push(Placement {
         box: box_at(left, above - height, width),
         anchor,
         leader: Box { left: x - 1, top: above, right: x + 1, bottom: mark.top },
       })
 
-      spots.push(Spot {
+      placements.push(Placement {
         box: box_at(left, below, width),
         anchor,
         leader: Box { left: x - 1, top: mark.bottom, right: x + 1, bottom: below },
@@ -80,55 +85,59 @@ pub fn spots_around(center: (Int, Int), width: Int, max_leader: Size, room: Box)
     }
 
     if lift == 0 {
-      spots.push(Spot { box: box_at(mark.right, y - height / 2, width), anchor: :start })
-      spots.push(Spot { box: box_at(mark.left - width, y - height / 2, width), anchor: :end })
+      placements.push(Placement { box: box_at(mark.right, y - height / 2, width), anchor: :start })
+      placements.push(Placement {
+        box: box_at(mark.left - width, y - height / 2, width),
+        anchor: :end,
+      })
     }
   }
 
-  spots
+  placements
 }
 
 fn box_at(left: Int, top: Int, width: Int) -> Box {
   Box { left, top, right: left + width, bottom: top + height }
 }
 
-pub data Label { text: Text, spot: Spot }
+pub data Label { text: Text, placement: Placement }
 
 pub type Layout { pub readonly room: Box, pub readonly labels: List<Label> }
   // Every label is inside the room, and no pixel is in two labels.
   claim every label in @labels {
     every x: Int, y: Int {
-      if label.spot.box.has(x, y) { @room.has(x, y) }
+      if label.placement.box.has(x, y) { @room.has(x, y) }
     }
   }
   claim every i, label in @labels {
     every earlier in 0..i {
       every x: Int, y: Int {
-        not (label.spot.box.has(x, y) and @labels[earlier].spot.box.has(x, y))
+        not (label.placement.box.has(x, y) and @labels[earlier].placement.box.has(x, y))
       }
     }
   }
 
 pub fn Layout.new(room: Box) -> Layout { Layout { room, labels: [] } }
 
-fn Layout.is_free(self, spot: Spot) -> Bool {
-  @room.contains(spot.box) and not @labels.any(label => label.spot.clashes(spot))
+fn Layout.is_free(self, placement: Placement) -> Bool {
+  @room.contains(placement.box) and not @labels.any(label => label.placement.clashes(placement))
 }
 
-fn Spot.drawback(self, marks: [Box]) -> Int {
+fn Placement.drawback(self, marks: [Box]) -> Int {
   marks.sum(mark => mark.shared_pixels(@box)) * leader_per_pixel + @leader.bottom - @leader.top
 }
 
-// Takes the first of the free spots that are clearest of the marks, for their distance. If none is
-// free, it adds nothing.
-pub fn Layout.add(edit self, text: Str, spots: [Spot], marks: [Box]) {
+// Takes the first of the free placements that are clearest of the marks, for their distance. If
+// none is free, it adds nothing.
+pub fn Layout.add(edit self, text: Str, placements: [Placement], marks: [Box]) {
   claim @room == old @room
-  claim if any spot in spots { (old self).is_free(spot) } {
-    any spot in spots { @labels == old @labels + [Label { text, spot }] }
+  claim if any placement in placements { (old self).is_free(placement) } {
+    any placement in placements { @labels == old @labels + [Label { text, placement }] }
   } else {
     @labels == old @labels
   }
 
-  best = spots.filter(spot => @is_free(spot)).min_by(spot => spot.drawback(marks)) else return
-  @labels.push(Label { text, spot: best })
+  free = placements.filter(placement => @is_free(placement))
+  best = free.min_by(placement => placement.drawback(marks)) else return
+  @labels.push(Label { text, placement: best })
 }

@@ -126,7 +126,7 @@ These hold for any input, in every run that finishes. That a run doesn't crash i
   moved office.
 - Each office's gains and losses under a plan are the people reassigned to it and from it. Today's
   people plus gains less losses is what it would serve, and those figures add up to the total.
-- A proposal's list of moves has exactly the points that are affected, and its total extra travel is
+- A proposal's list for `moves` has exactly the points that are affected, and its total extra travel is
   the change in everyone's travel.
 - The hardest-hit point has the longest new trip of those that grow. If no trip grows, there's none.
 - The worst-served point is a populated one, and no trip is longer than its own.

@@ -101,7 +101,7 @@ fn print_moves(today: Coverage, options: Options, print: fn([u8]) fails io.Error
   print(sheets.moves_header)
   for proposal in proposals {
     title = proposal.title(today.network).text()
-    print(sheets.move_rows(title, impact.assess(today, proposal)))
+    print(sheets.moves_rows(title, impact.assess(today, proposal)))
   }
 }
 

@@ -16,7 +16,7 @@ pub fn draw_today(today: Coverage, area: Area) -> Text {
   draw(
     Phrase { before: "Today" },
     today.network,
-    Impact { after: today, moves: [] },
+    Impact { after: today, effects: [] },
     [],
     View(area),
   )

@@ -193,8 +193,9 @@ test "a map of 1,200 offices shows the regions, the closed office and who travel
   expect marks.sum(mark => 4.0 * mark.radius * mark.radius) < 0.1 * view.width() * view.height()
   expect not marks.any(mark => sight.labels[0].is_near(mark.points[0], mark.radius, mark.radius))
 
-  farther = impact.assess(before, :close(20)).moves.filter(move => fate(move) == :farther)
-  seen = farther.count(move => sight.dot_at(view.point(move.before.place.at)) == Fate.farther.color)
+  farther = impact.assess(before, :close(20)).effects.filter(effect => fate(effect) == :farther)
+  seen =
+    farther.count(effect => sight.dot_at(view.point(effect.before.place.at)) == Fate.farther.color)
   expect farther.size > 0 and seen * 10 >= farther.size * 9
 }
 

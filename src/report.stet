@@ -1,7 +1,7 @@
 // The report for people to read: today's regions, and then each proposal.
 import unicode
 import ./coverage { Coverage, Trip }
-import ./impact { Impact, Move, Proposal, extra_travel, hardest_hit, people_moved, tallies }
+import ./impact { Effect, Impact, Proposal, extra_travel, hardest_hit, people_affected, tallies }
 import ./names { Phrase }
 import ./network { Plan }
 import ./numbers { average, with_commas }
@@ -36,26 +36,30 @@ pub fn describe_proposal(today: Coverage, proposal: Proposal, impact: Impact) ->
   proved require impact.starts_from(today)
 
   details = match proposal {
-    :close(_) => describe_change(today, impact, "To", move => move.after.office)
-    :open(_) => describe_change(today, impact, "From", move => move.before.office)
+    :close(_) => describe_closure_or_opening(today, impact, "To", effect => effect.after.office)
+    :open(_) => describe_closure_or_opening(today, impact, "From", effect => effect.before.office)
     :plan(_, plan) => describe_plan(today, impact, plan)
   }
 
   "{proposal.title(today.network)}\n{details}"
 }
 
-// A single closure or opening. The heading is that of its table's column of other offices.
-fn describe_change(
+// The heading is that of its table's column of other offices.
+fn describe_closure_or_opening(
   today: Coverage,
   impact: Impact,
   heading: Str,
-  other_office: fn(Move) -> Size,
+  other_office: fn(Effect) -> Size,
 ) -> Text {
-  if impact.moves.is_empty() { return "Reassigned: nobody\n{describe_travel(impact)}\n" }
+  proved require impact.starts_from(today)
+
+  if impact.effects.is_empty() {
+    return "{reassigned_line(impact)}\n{describe_travel(impact)}\n"
+  }
 
   """
-    Reassigned: {describe_people(people_moved(impact.moves))}
-    Traveling farther: {describe_those(impact, move => move.extra_length() > 0)}
+    {reassigned_line(impact)}
+    {farther_line(impact)}
     {describe_travel(impact)}
 
     {transfer_table(today, impact, heading, other_office)}
@@ -66,19 +70,27 @@ fn describe_plan(today: Coverage, impact: Impact, plan: Plan) -> Text {
   proved require impact.starts_from(today)
 
   """
-    Reassigned: {describe_those(impact, move => move.is_reassignment())}
-    Same office, different trip: {describe_those(impact, move => not move.is_reassignment())}
-    Traveling farther: {describe_those(impact, move => move.extra_length() > 0)}
-    Traveling less: {describe_those(impact, move => move.extra_length() < 0)}
+    {reassigned_line(impact)}
+    Same office, different trip: {describe_those(impact, effect => not effect.is_reassignment())}
+    {farther_line(impact)}
+    Traveling less: {describe_those(impact, effect => effect.extra_length() < 0)}
     {describe_travel(impact)}
 
     {plan_table(today, impact, plan)}
     """
 }
 
-fn describe_those(impact: Impact, is_counted: fn(Move) -> Bool) -> Text {
-  describe_people(impact.moves.sum(move => if is_counted(move) {
-    i128(move.before.place.people)
+fn reassigned_line(impact: Impact) -> Text {
+  "Reassigned: {describe_those(impact, effect => effect.is_reassignment())}"
+}
+
+fn farther_line(impact: Impact) -> Text {
+  "Traveling farther: {describe_those(impact, effect => effect.extra_length() > 0)}"
+}
+
+fn describe_those(impact: Impact, is_counted: fn(Effect) -> Bool) -> Text {
+  describe_people(impact.effects.sum(effect => if is_counted(effect) {
+    effect.people()
   } else {
     0
   }))
@@ -87,17 +99,17 @@ fn describe_those(impact: Impact, is_counted: fn(Move) -> Bool) -> Text {
 // The lines on extra travel and the hardest hit, where there are any, and on the worst served.
 fn describe_travel(impact: Impact) -> Text {
   var lines = List<Text>()
-  extra_lengths = impact.moves.map(move => move.extra_length())
+  extra_lengths = impact.effects.map(effect => effect.extra_length())
   if (extra_lengths.min(), extra_lengths.max()) is (some(least), some(most)) {
-    extra = extra_travel(impact.moves)
-    mean = average(extra, people_moved(impact.moves))
+    extra = extra_travel(impact.effects)
+    mean = average(extra, people_affected(impact.effects))
     range = "{with_commas(least)} to {with_commas(most)}"
     lines.push("Extra travel: {with_commas(extra)} in all, {mean} on average, {range} each")
   }
 
-  if hardest_hit(impact.moves) is some(move) {
-    trip = describe_trip("Hardest hit", move.after, impact.after)
-    lines.push("{trip}, up from {move.before.length.with_commas()}")
+  if hardest_hit(impact.effects) is some(effect) {
+    trip = describe_trip("Hardest hit", effect.after, impact.after)
+    lines.push("{trip}, up from {effect.before.length.with_commas()}")
   }
 
   lines.push(describe_worst_served(impact.after).text())
@@ -109,16 +121,16 @@ fn transfer_table(
   today: Coverage,
   impact: Impact,
   heading: Str,
-  other_office: fn(Move) -> Size,
+  other_office: fn(Effect) -> Size,
 ) -> Text {
-  transfers = impact.moves.group_by(other_office)
-  before = today.populations()
-  after = impact.after.populations()
+  proved require impact.starts_from(today)
+
+  transfers = impact.effects.group_by(other_office)
   var rows: List<List<Text>> = [[heading, "People", "Extra travel", "Serves today", "Would serve"]]
-  for i, office in today.network.offices {
-    moves = transfers.get(i) else continue
-    figures = [people_moved(moves), extra_travel(moves), before[i], after[i]]
-    rows.push([office.name] + figures.map(with_commas))
+  for i, tally in tallies(today, impact) {
+    effects = transfers.get(i) else continue
+    figures = [people_affected(effects), extra_travel(effects), tally.today, tally.after]
+    rows.push([impact.after.network.offices[i].name] + figures.map(with_commas))
   }
 
   unicode.format_table(rows, [:left, :right, :right, :right, :right])

@@ -12,22 +12,22 @@ fn new_sheet() -> csv.Writer { csv.Writer.for_people(',', line_ending: :lf) }
 
 pub const moves_header = "proposal,x,y,people,from,to,trip_before,trip_after,extra\n"
 
-// One row for each point that the proposal affects.
-pub fn move_rows(title: Str, impact: Impact) -> Text {
+// What the `moves` command lists: one row for each point that the proposal affects.
+pub fn moves_rows(title: Str, impact: Impact) -> Text {
   offices = impact.after.network.offices
   var sheet = new_sheet()
-  for move in impact.moves {
-    place = move.before.place
+  for effect in impact.effects {
+    place = effect.before.place
     sheet.write_row([
       title,
       "{place.at.x}",
       "{place.at.y}",
       "{place.people}",
-      offices[move.before.office].name,
-      offices[move.after.office].name,
-      "{move.before.length}",
-      "{move.after.length}",
-      "{move.extra_length()}",
+      offices[effect.before.office].name,
+      offices[effect.after.office].name,
+      "{effect.before.length}",
+      "{effect.after.length}",
+      "{effect.extra_length()}",
     ])
   }
 

@@ -1,6 +1,6 @@
 // The rules that keep any map readable, tried on generated ones.
 import ../grid { Point }
-import ../impact { Move }
+import ../impact { Effect }
 import ../network { Office }
 import ../picture { draw_proposal }
 import ../report { describe_people }
@@ -112,10 +112,10 @@ test "on any map, the people at each office's site show in their color" (map: Ge
   before = map.today()
   after = impact.assess(before, map.proposal()).after
   residents = List.filled_by(after.trips.size, i => {
-    move = Move { before: before.trips[i], after: after.trips[i] }
+    effect = Effect { before: before.trips[i], after: after.trips[i] }
     (
-      map.pixel(move.before.place.at),
-      if move.before == move.after { Fate.stays } else { fate(move) },
+      map.pixel(effect.before.place.at),
+      if effect.before == effect.after { Fate.stays } else { fate(effect) },
     )
   })
 

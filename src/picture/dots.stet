@@ -2,7 +2,7 @@
 import markup
 import ../coverage { Coverage, Place }
 import ../grid { Point }
-import ../impact { Impact, Move }
+import ../impact { Effect, Impact }
 import ../report { describe_people }
 import ./marks { OfficeMark }
 import ./page { View, map_size, rounded }
@@ -18,8 +18,8 @@ pub table Fate | color: Str | caption: Str      | layer: Size {
   nearer       | "#1568c4"  | "travel less"     | 1
 }
 
-pub fn fate(move: Move) -> Fate {
-  extra = move.extra_length()
+pub fn fate(effect: Effect) -> Fate {
+  extra = effect.extra_length()
   if extra > 0 { :farther } else if extra == 0 { :as_far } else { :nearer }
 }
 
@@ -27,7 +27,7 @@ pub fn fate(move: Move) -> Fate {
 pub type Fates { by_point: Map<Point, Fate> }
 
 pub fn Fates.new(impact: Impact) -> Fates {
-  Fates { by_point: Map.of(impact.moves, move => (move.before.place.at, fate(move))) }
+  Fates { by_point: Map.of(impact.effects, effect => (effect.before.place.at, fate(effect))) }
 }
 
 fn Fates.at(self, point: Point) -> Fate { @by_point.get(point) else Fate.stays }

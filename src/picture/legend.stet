@@ -41,7 +41,7 @@ pub fn Legend.new(impact: Impact, has_former_regions: Bool) -> Legend {
   ]
 
   for shown in Fate.all {
-    if shown is :stays or impact.moves.any(move => fate(move) == shown) {
+    if shown is :stays or impact.effects.any(effect => fate(effect) == shown) {
       dot: Html = "<circle r='6' fill='{shown.color}' fill-opacity='0.7'/>"
       items.push(Item { symbol: dot, caption: shown.caption })
     }

@@ -3,6 +3,7 @@ import csv
 import unicode
 import ./census { Census, Count, Entry }
 import ./coverage { Place, max_people }
+import ./directory { Directory }
 import ./grid { Area, Coordinate, Point, read_coordinate }
 import ./impact { Proposal }
 import ./names
@@ -37,12 +38,19 @@ fn number_other_columns(text: Str, wanted: [Text]) -> Text fails csv.ParseError 
   }
 }
 
-// CSV lets a quoted cell run over several lines, so two ditto marks would swallow a row.
+// CSV lets a quoted cell run over several lines, so two ditto marks would swallow a row. This looks
+// for a cell that's still open at the end of its line.
 fn refuse_line_breaks(text: Str) {
   var number = 0
   for line in text.split('\n') {
     number += 1
+
+    // A CR in a cell is a line break too. A CR outside one either ends the line, or is refused when
+    // the file is read, so nothing after it matters here.
     row = line.cut('\r').0
+
+    // Quotes come in pairs unless a cell is left open, so nearly every line can skip being parsed
+    // twice. An odd one may also be a stray quote, which only the parser can tell.
     if row.count("\"") % 2 == 0 { continue }
 
     // Any other fault in the row is reported when the file is read.
@@ -85,7 +93,7 @@ fn bad_line(line: Int, problem: Str) -> BadInput {
 }
 
 fn read_name(text: Str, line: Int) -> Text {
-  names.read(text) else fail bad_line(line, "the name is blank or has a control character")
+  names.read(text) else fail bad_line(line, names.unfit_message)
 }
 
 pub fn read_offices(text: Str) -> Network {
@@ -115,32 +123,27 @@ pub fn read_population(text: Str, area: Area) -> List<Place> {
   census.places()
 }
 
-fn find_office(name: Str, today: Network) -> Size? {
-  key = names.key(name)
-  today.offices.find_where(office => names.key(office.name) == key)
-}
-
-pub fn read_closure(name: Str, today: Network) -> Proposal {
+pub fn read_closure(name: Str, today: Directory) -> Proposal {
   claim if succeeds {
     result is :close(closed)
-      and today.can_close(closed)
-      and names.key(today.offices[closed].name) == names.key(name)
+      and today.network.can_close(closed)
+      and names.key(today.network.offices[closed].name) == names.key(name)
   }
 
   // Any office can be closed, unless it's the only one.
-  claim if today.is_all_open() and today.offices.size >= 2 {
-    succeeds == any office in today.offices { names.key(office.name) == names.key(name) }
+  claim if today.network.is_all_open() and today.network.offices.size >= 2 {
+    succeeds == any office in today.network.offices { names.key(office.name) == names.key(name) }
   }
 
-  office = find_office(name, today) else fail BadInput { message: "no office has that name" }
-  if not today.can_close(office) { fail BadInput { message: "it's the only office" } }
+  office = today.find(name) else fail BadInput { message: "no office has that name" }
+  if not today.network.can_close(office) { fail BadInput { message: "it's the only office" } }
   :close(office)
 }
 
-pub fn read_opening(text: Str, today: Network) -> Proposal {
+pub fn read_opening(text: Str, today: Directory) -> Proposal {
   office = read_site(text)
     else fail BadInput { message: "expected NAME,X,Y, with whole numbers within a billion of 0" }
-  if find_office(office.name, today) is not none {
+  if today.find(office.name) is not none {
     fail BadInput { message: "an office already has that name" }
   }
 
@@ -162,20 +165,16 @@ fn PlanRow.site(self, line: Int) -> Point {
   Point { x, y }
 }
 
-pub fn read_plan(text: Str, today: Network) -> Plan {
-  claim if succeeds { today.can_follow(result) }
+pub fn read_plan(text: Str, today: Directory) -> Plan {
+  claim if succeeds { today.network.can_follow(result) }
 
-  var listed = Map<Text, Size>()
-  for i, office in today.offices { listed[names.key(office.name)] = i }
-
-  var plan = Plan { changes: List.filled(today.offices.size, Change.keep), openings: [] }
+  var plan = Plan { changes: List.filled(today.network.offices.size, Change.keep), openings: [] }
   var named = Set<Text>()
   each_row<PlanRow>(text, (row, line) => {
     action = Action.from_name(unicode.trim(row.action).lower_ascii())
       else fail bad_line(line, "the action must be close, move or open")
     name = read_name(row.name, line)
-    key = names.key(name)
-    match (action, listed.get(key)) {
+    match (action, today.find(name)) {
       (:close, some(office)) => {
         if (row.x, row.y) != (none, none) {
           fail bad_line(line, "a closure's x and y must be blank")
@@ -189,10 +188,10 @@ pub fn read_plan(text: Str, today: Network) -> Plan {
       (:open, some(_)) => fail bad_line(line, "an office is already named {name}")
     }
 
-    if not named.add(key) { fail bad_line(line, "{name} is in the plan twice") }
+    if not named.add(names.key(name)) { fail bad_line(line, "{name} is in the plan twice") }
   })
 
   if named.is_empty() { fail BadInput { message: "the plan is empty" } }
-  if not today.can_follow(plan) { fail BadInput { message: "the plan leaves no office" } }
+  if not today.network.can_follow(plan) { fail BadInput { message: "the plan leaves no office" } }
   plan
 }

@@ -79,17 +79,18 @@ test "a bad list of offices is refused" {
 
 test "a closure is of the office with just that name" {
   today = read_offices("name,x,y\nMill Road,0,0\nOld Mill,1,0\nmill,2,0\nMill,3,0\n")
-  expect read_closure(each("Mill", " Mill "), today) == :close(3)
-  expect read_closure(each("Mil", "Road", "MILL", ""), today) fails BadInput { .. }
+  expect read_closure(each("Mill", " Mill "), Directory(today)) == :close(3)
+  expect read_closure(each("Mil", "Road", "MILL", ""), Directory(today)) fails BadInput { .. }
 }
 
 test "a new office's name follows the same rules as the others" {
   today = read_offices("name,x,y\nMill,0,0\n")
-  expect read_opening(" New , 1 , -2 ", today)
+  expect read_opening(" New , 1 , -2 ", Directory(today))
     == :open(Office { name: "New", at: Point { x: 1, y: -2 } })
-  expect read_opening("{each(" Mill ", " ", "a\u{1b}b", "a\u{ffff}")},1,1", today) fails BadInput {
-    ..,
-  }
+  expect read_opening(
+    "{each(" Mill ", " ", "a\u{1b}b", "a\u{ffff}")},1,1",
+    Directory(today),
+  ) fails BadInput { .. }
 }
 
 test "an office can be closed by the name that the report shows" {
@@ -99,7 +100,8 @@ test "an office can be closed by the name that the report shows" {
     ("Mill\u{200b}", "Mill"),
     ("Cafe\u{301}", "Caf\u{e9}"),
   )
-  expect read_closure(typed, read_offices("name,x,y\nOther,0,0\n{listed},1,1\n")) == :close(1)
+  today = read_offices("name,x,y\nOther,0,0\n{listed},1,1\n")
+  expect read_closure(typed, Directory(today)) == :close(1)
 }
 
 test "a name can't pass for another, or for none" {
@@ -111,7 +113,7 @@ test "a name can't pass for another, or for none" {
 test "a no-break space around a name is dropped, as any other is" {
   today = read_offices("name,x,y\u{a0}\n\u{a0}Mill,0,0\n")
   expect today.offices[0].name == "Mill"
-  expect read_opening("New\u{a0},1,2", today)
+  expect read_opening("New\u{a0},1,2", Directory(today))
     == :open(Office { name: "New", at: Point { x: 1, y: 2 } })
 }
 
@@ -145,12 +147,12 @@ test "two names are the same just if they read the same" (a: Words, b: Words, se
   today = read_offices(file)
   for (typed, is_same) in [(again, true), (other, a == b)] {
     if is_same {
-      expect read_closure(typed, today) == :close(1)
-      expect read_opening("{typed},2,2", today) fails BadInput { .. }
+      expect read_closure(typed, Directory(today)) == :close(1)
+      expect read_opening("{typed},2,2", Directory(today)) fails BadInput { .. }
       expect office_problem("{file}{typed},2,2").ends_with("is listed twice, on line 4")
     } else {
-      expect read_closure(typed, today) fails BadInput { .. }
-      expect read_opening("{typed},2,2", today) is :open(_)
+      expect read_closure(typed, Directory(today)) fails BadInput { .. }
+      expect read_opening("{typed},2,2", Directory(today)) is :open(_)
       expect office_problem("{file}{typed},2,2") == "none"
     }
   }
@@ -208,7 +210,7 @@ test "a bad population is refused" {
 fn two_offices() -> Network { read_offices("name,x,y\nMill Road,0,0\nEast,9,0\n") }
 
 fn plan_problem(rows: Str) -> Text {
-  _ = read_plan("action,name,x,y\n{rows}", two_offices()) catch e { return e.message }
+  _ = read_plan("action,name,x,y\n{rows}", Directory(two_offices())) catch e { return e.message }
   "none"
 }
 
@@ -216,7 +218,7 @@ test "a plan is read like the other files, with its actions in any case" {
   text =
     "\u{feff}Y,note, Name ,ACTION,x,note\r\n2,,Zeta,Open,1.0,\r\n\r\n , , East,CLOSE\u{a0}, ,\r\n"
       + "-4,?,Mill\u{a0}Road, move ,3,\r\n0,,\"east, A\",open,0,"
-  expect read_plan(text, two_offices()) == Plan {
+  expect read_plan(text, Directory(two_offices())) == Plan {
     changes: [:move(Point { x: 3, y: -4 }), :close],
     openings: [
       Office { name: "Zeta", at: Point { x: 1, y: 2 } },
@@ -258,7 +260,10 @@ test "a plan has one row for an office, however its name is typed" {
 
 test "a plan has to have a row, and leave an office" {
   expect plan_problem(each("", "\n\n")) == "the plan is empty"
-  expect read_plan("", two_offices()) fails BadInput { message: "there's no column action" }
+  expect read_plan("", Directory(two_offices())) fails BadInput {
+    message: "there's no column action",
+  }
+
   expect plan_problem("close,East,,\nclose,Mill Road,,") == "the plan leaves no office"
   expect plan_problem("close,East,,\nclose,Mill Road,,\nopen,New,0,0") == "none"
   expect plan_problem("move,East,9,0") == "none"
@@ -283,7 +288,7 @@ fn FileKind.count_rows(self, text: Str) -> Int {
   match self {
     :offices => read_offices(text).offices.size
     :population => read_population(text, area).sum(place => Int(place.people))
-    :plan => read_plan(text, two_offices()).openings.size
+    :plan => read_plan(text, Directory(two_offices())).openings.size
   }
 }
 
@@ -343,6 +348,6 @@ test "damaged input is read or refused, and never hangs or panics" (position: u1
   tasks.isolated(limits: tasks.Limits { cpu: :total(1s), memory: 1 << 28 }, () => {
     _ = read_offices(text) catch BadInput(_) {}
     _ = read_population(text, area) catch BadInput(_) {}
-    _ = read_plan(text, two_offices()) catch BadInput(_) {}
+    _ = read_plan(text, Directory(two_offices())) catch BadInput(_) {}
   })
 }

@@ -3,6 +3,7 @@ import cli
 import io
 import system
 import ./coverage { Coverage }
+import ./directory { Directory }
 import ./grid { Area }
 import ./impact { Proposal }
 import ./input { BadInput }
@@ -46,7 +47,7 @@ fn read_file<T: Owned>(file: cli.File, parse: fn(Str) -> T fails BadInput) -> T 
   parse(text) catch e { fail BadInput { message: "{file.text()}: {e.message}" } }
 }
 
-fn read_proposal(request: Request, today: Network) -> Proposal {
+fn read_proposal(request: Request, today: Directory) -> Proposal {
   match request {
     :close(name) => input.read_closure(name, today) catch e {
       fail BadInput { message: "--close {name}: {e.message}" }
@@ -56,9 +57,7 @@ fn read_proposal(request: Request, today: Network) -> Proposal {
     }
     :plan(file) => {
       if not names.is_fit(file.text()) {
-        fail BadInput {
-          message: "--plan {file.text()}: the name is blank or has a control character",
-        }
+        fail BadInput { message: "--plan {file.text()}: {names.unfit_message}" }
       }
 
       :plan(file.text(), read_file(file, text => input.read_plan(text, today)))
@@ -72,7 +71,9 @@ fn read_coverage(offices: cli.File, population: cli.File, area: Area) -> Coverag
 }
 
 fn read_proposals(options: Options, today: Network) -> List<Proposal> {
-  options.proposals.map(request => read_proposal(request, today))
+  if options.proposals.is_empty() { return [] }
+  directory = Directory(today)
+  options.proposals.map(request => read_proposal(request, directory))
 }
 
 // For a command that shows one layout of offices.

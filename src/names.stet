@@ -13,6 +13,8 @@ pub fn is_fit(name: Str) -> Bool {
   not is_unsafe and not key(name).is_empty()
 }
 
+pub const unfit_message = "the name is blank or has a control character"
+
 // Two names are the same if their keys are. Case counts, but invisible characters don't, and nor
 // does the way that a space or an accent was typed.
 pub fn key(name: Str) -> Text {

@@ -5,15 +5,31 @@ import ./fixtures { places_at }
 
 const area = Area { west: -5, south: 0, east: 5, north: 9 }
 
-fn office_problem(text: Str) -> Text {
-  _ = read_offices(text) catch e { return e.message }
+fn two_offices() -> Network { read_offices("name,x,y\nMill Road,0,0\nEast,9,0\n") }
+
+table FileKind | header: Str {
+  offices      | "name,x,y"
+  population   | "x,y,people"
+  plan         | "action,name,x,y"
+}
+
+// Reads the file, and counts its offices, its people or its openings.
+fn FileKind.count_rows(self, text: Str) -> Int {
+  match self {
+    :offices => read_offices(text).offices.size
+    :population => read_population(text, area).sum(place => Int(place.people))
+    :plan => read_plan(text, Directory(two_offices())).openings.size
+  }
+}
+
+// Why the file is refused, or "none".
+fn problem_in(kind: FileKind, text: Str) -> Text {
+  _ = kind.count_rows(text) catch e { return e.message }
   "none"
 }
 
-fn population_problem(rows: Str) -> Text {
-  _ = read_population("x,y,people\n{rows}", area) catch e { return e.message }
-  "none"
-}
+// The same, for these rows below the usual header.
+fn problem_in_rows(kind: FileKind, rows: Str) -> Text { problem_in(kind, "{kind.header}\n{rows}") }
 
 test "offices keep their order, and columns are found by name" {
   network = read_offices("Y, Name ,x,staff\r\n2,\"Mill, East\", -1,9\r\n0,Élan,7,3\r\n")
@@ -57,23 +73,23 @@ test "other columns change neither what's read nor where a fault is" (
 }
 
 test "a stray quote that doesn't start a cell isn't called a line break" {
-  expect office_problem("name,x,y\n5\" Pipe,0,0\nB,1,1\n")
+  expect problem_in_rows(:offices, "5\" Pipe,0,0\nB,1,1\n")
     .starts_with("an unquoted cell contains a quote, on line 2")
 }
 
 test "a column that's read can't be given twice" {
-  expect office_problem("name,x,y,id,id,{each("x", " X")}\nA,0,0,1,2,3")
+  expect problem_in(:offices, "name,x,y,id,id,{each("x", " X")}\nA,0,0,1,2,3")
     == "two columns have the same name, on line 1"
 }
 
 test "a bad list of offices is refused" {
-  expect office_problem("") == "there's no column name"
-  expect office_problem("name,x,y\n") == "there are no offices"
-  expect office_problem("name,x,y\nA,0,0\nA ,1,1") == "A is listed twice, on line 3"
-  expect office_problem("name,x,y\n{each(" ", "a\u{1b}b")},0,0")
+  expect problem_in(:offices, "") == "there's no column name"
+  expect problem_in_rows(:offices, "") == "there are no offices"
+  expect problem_in_rows(:offices, "A,0,0\nA ,1,1") == "A is listed twice, on line 3"
+  expect problem_in_rows(:offices, "{each(" ", "a\u{1b}b")},0,0")
     == "the name is blank or has a control character, on line 2"
   expect read_offices("name,x,y\n\"a\nb\",0,0") fails line_break_on(2)
-  expect office_problem("name,x,y\nA,1000000001,0")
+  expect problem_in_rows(:offices, "A,1000000001,0")
     == "x: must be -1000000000 to 1000000000, on line 2"
 }
 
@@ -105,8 +121,8 @@ test "an office can be closed by the name that the report shows" {
 }
 
 test "a name can't pass for another, or for none" {
-  expect office_problem("name,x,y\nMill\u{a0},0,0\nMill,9,9") == "Mill is listed twice, on line 3"
-  expect office_problem("name,x,y\n\u{ad},0,0")
+  expect problem_in_rows(:offices, "Mill\u{a0},0,0\nMill,9,9") == "Mill is listed twice, on line 3"
+  expect problem_in_rows(:offices, "\u{ad},0,0")
     == "the name is blank or has a control character, on line 2"
 }
 
@@ -149,11 +165,11 @@ test "two names are the same just if they read the same" (a: Words, b: Words, se
     if is_same {
       expect read_closure(typed, Directory(today)) == :close(1)
       expect read_opening("{typed},2,2", Directory(today)) fails BadInput { .. }
-      expect office_problem("{file}{typed},2,2").ends_with("is listed twice, on line 4")
+      expect problem_in(:offices, "{file}{typed},2,2").ends_with("is listed twice, on line 4")
     } else {
       expect read_closure(typed, Directory(today)) fails BadInput { .. }
       expect read_opening("{typed},2,2", Directory(today)) is :open(_)
-      expect office_problem("{file}{typed},2,2") == "none"
+      expect problem_in(:offices, "{file}{typed},2,2") == "none"
     }
   }
 }
@@ -196,22 +212,16 @@ test "identical rows, and rows after a blank line or with no line ending, all co
 }
 
 test "a bad population is refused" {
-  expect population_problem("{each("-6,0", "6,0", "0,-1", "0,10")},0")
+  expect problem_in_rows(:population, "{each("-6,0", "6,0", "0,-1", "0,10")},0")
     .ends_with("is outside the service area, on line 2")
-  expect population_problem("0,0,1\n6,0,1") == "(6, 0) is outside the service area, on line 3"
-  expect population_problem("0,0,10000000000\n0,0,1")
+  expect problem_in_rows(:population, "0,0,1\n6,0,1")
+    == "(6, 0) is outside the service area, on line 3"
+  expect problem_in_rows(:population, "0,0,10000000000\n0,0,1")
     == "(0, 0) has more than 10,000,000,000 people, on line 3"
-  expect population_problem("0,0,-1") == "people: must be 0 to 10000000000, on line 2"
-  expect population_problem("0.5,0,1") == "x: must be a whole number, on line 2"
-  expect population_problem("0,0")
+  expect problem_in_rows(:population, "0,0,-1") == "people: must be 0 to 10000000000, on line 2"
+  expect problem_in_rows(:population, "0.5,0,1") == "x: must be a whole number, on line 2"
+  expect problem_in_rows(:population, "0,0")
     == "a row has a different number of cells than the header, on line 2"
-}
-
-fn two_offices() -> Network { read_offices("name,x,y\nMill Road,0,0\nEast,9,0\n") }
-
-fn plan_problem(rows: Str) -> Text {
-  _ = read_plan("action,name,x,y\n{rows}", Directory(two_offices())) catch e { return e.message }
-  "none"
 }
 
 test "a plan is read like the other files, with its actions in any case" {
@@ -245,51 +255,42 @@ test "a bad row of a plan is refused with its line" {
     ("open,Other,1,1000000001", "y: must be -1000000000 to 1000000000"),
     ("close,East", "a row has a different number of cells than the header"),
   )
-  expect plan_problem("open,New,5,5\n{row}") == "{problem}, on line 3"
+  expect problem_in_rows(:plan, "open,New,5,5\n{row}") == "{problem}, on line 3"
 }
 
 test "a plan has one row for an office, however its name is typed" {
   (first, second) = (each("close", "move"), each("close", "move"))
   sites = [first, second].map(action => if action == "close" { "," } else { "1,1" })
-  expect plan_problem("{first},Mill Road,{sites[0]}\n{second},Mill  Road,{sites[1]}")
+  expect problem_in_rows(:plan, "{first},Mill Road,{sites[0]}\n{second},Mill  Road,{sites[1]}")
     == "Mill  Road is in the plan twice, on line 3"
-  expect plan_problem("open,Caf\u{e9},1,1\nopen,Cafe\u{301},2,2")
+  expect problem_in_rows(:plan, "open,Caf\u{e9},1,1\nopen,Cafe\u{301},2,2")
     == "Cafe\u{301} is in the plan twice, on line 3"
-  expect plan_problem("close,East,,\nopen,East,1,1") == "an office is already named East, on line 3"
+  expect problem_in_rows(:plan, "close,East,,\nopen,East,1,1")
+    == "an office is already named East, on line 3"
 }
 
 test "a plan has to have a row, and leave an office" {
-  expect plan_problem(each("", "\n\n")) == "the plan is empty"
+  expect problem_in_rows(:plan, each("", "\n\n")) == "the plan is empty"
   expect read_plan("", Directory(two_offices())) fails BadInput {
     message: "there's no column action",
   }
 
-  expect plan_problem("close,East,,\nclose,Mill Road,,") == "the plan leaves no office"
-  expect plan_problem("close,East,,\nclose,Mill Road,,\nopen,New,0,0") == "none"
-  expect plan_problem("move,East,9,0") == "none"
+  expect problem_in_rows(:plan, "close,East,,\nclose,Mill Road,,") == "the plan leaves no office"
+  expect problem_in_rows(:plan, "close,East,,\nclose,Mill Road,,\nopen,New,0,0") == "none"
+  expect problem_in_rows(:plan, "move,East,9,0") == "none"
 }
-
-type FileKind = offices | population | plan
 
 // The header and `count` rows, each with a note before its cells and another after them.
 fn FileKind.lines(self, count: Size) -> List<List<Text>> {
   List.filled_by(count + 1, i => {
-    (header, row): (Text, Text) = match self {
-      :offices => ("name,x,y", "O{i},0,0")
-      :population => ("x,y,people", "0,0,1")
-      :plan => ("action,name,x,y", "open,O{i},0,0")
+    row: Text = match self {
+      :offices => "O{i},0,0"
+      :population => "0,0,1"
+      :plan => "open,O{i},0,0"
     }
 
-    ",{if i == 0 { header } else { row }},".split(',').map(cell => copy cell)
+    ",{if i == 0 { @header } else { row }},".split(',').map(cell => copy cell)
   })
-}
-
-fn FileKind.count_rows(self, text: Str) -> Int {
-  match self {
-    :offices => read_offices(text).offices.size
-    :population => read_population(text, area).sum(place => Int(place.people))
-    :plan => read_plan(text, Directory(two_offices())).openings.size
-  }
 }
 
 table NotePiece | text: Str {

@@ -10,7 +10,10 @@ pub fn read(text: Str) -> Text? {
 // Names are printed as they are, so one mustn't show nothing, or disturb a terminal or an SVG file.
 pub fn is_fit(name: Str) -> Bool {
   is_unsafe = name.char_list().any(c => c.is_unsafe_to_print() or c is '\u{fffe}' | '\u{ffff}')
-  not is_unsafe and not key(name).is_empty()
+
+  // A key is slow to work out, and most names have a plain letter.
+  is_visible = name.bytes.any(byte => byte.is_letter()) or not key(name).is_empty()
+  is_visible and not is_unsafe
 }
 
 pub const unfit_message = "the name is blank or has a control character"

@@ -1,4 +1,5 @@
 // The map, as SVG. This puts its layers in order, and the modules in picture/ draw them.
+import markup
 import ./coverage { Coverage }
 import ./grid { Area }
 import ./impact { Impact, Proposal }
@@ -13,13 +14,8 @@ import ./picture/page { View }
 import ./report { describe_worst_served }
 
 pub fn draw_today(today: Coverage, area: Area) -> Text {
-  draw(
-    Phrase { before: "Today" },
-    today.network,
-    Impact { after: today, effects: [] },
-    [],
-    View(area),
-  )
+  no_impact = Impact { after: today, effects: [] }
+  draw(Phrase { before: "Today" }, today.network, no_impact, [], View(area)).xml()
 }
 
 // Draws the regions as they would be, and marks the people who would be affected.
@@ -31,7 +27,7 @@ pub fn draw_proposal(today: Coverage, proposal: Proposal, area: Area) -> Text {
   }
 
   outcome = impact.assess(today, proposal)
-  draw(proposal.title(today.network), today.network, outcome, closed_or_moved, View(area))
+  draw(proposal.title(today.network), today.network, outcome, closed_or_moved, View(area)).xml()
 }
 
 fn draw(
@@ -40,7 +36,7 @@ fn draw(
   impact: Impact,
   closed_or_moved: [Size],
   view: View,
-) -> Text {
+) -> Html {
   after = impact.after
   fates = Fates(impact)
   marks = office_marks(today, after.network, closed_or_moved, view.area)

@@ -48,12 +48,12 @@ pub fn whole(pixels: F64) -> Int {
 }
 
 // The whole file. Later layers are drawn over earlier ones, and any may use the pattern #hatch.
-pub fn svg(title: Phrase, subtitle: Phrase, layers: [Html], bottom: F64) -> Text {
+pub fn svg(title: Phrase, subtitle: Phrase, layers: [Html], bottom: F64) -> Html {
   room = width - whole(margin)
   fitted_title = lettering.fit(title, title_size, room)
   fitted_subtitle = lettering.fit(subtitle, font_size, room)
   height = bottom.ceil()
-  file: Html = """
+  """
     <svg xmlns="http://www.w3.org/2000/svg" width="{width}" height="{height}"
       viewBox="0 0 {width} {height}" font-family="sans-serif" font-size="{font_size}">
     <pattern id="hatch" width="7" height="7" patternUnits="userSpaceOnUse">
@@ -65,6 +65,4 @@ pub fn svg(title: Phrase, subtitle: Phrase, layers: [Html], bottom: F64) -> Text
     {layers}</svg>
 
     """
-
-  file.xml()
 }

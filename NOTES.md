@@ -26,7 +26,8 @@
 ### Input
 - The service area includes its edges, and has to have both width and height. A population point
   outside it is refused, since dropping it would change the total.
-- An office may stand outside the area, and serves whatever is nearest to it inside.
+- An office may stand outside the area, and serves whatever is nearest to it inside. Offices may
+  share a site, and the first listed then serves everyone there.
 - Column names may be in any order or case, and other columns are ignored.
 - In a file, 12.0 and 12.00 are read as 12. 12.000 is refused, since it might mean twelve thousand.
 - A line break in a cell is an LF or a CR. It's reported before any other fault in that file.

@@ -30,6 +30,7 @@ pub fn draw_proposal(today: Coverage, proposal: Proposal, area: Area) -> Text {
   draw(proposal.title(today.network), today.network, outcome, closed_or_moved, View(area)).xml()
 }
 
+// Each caller turns this into XML, since that step ran slower when it was inlined here.
 fn draw(
   title: Phrase,
   today: Network,
